@@ -1,0 +1,4 @@
+// The numbers that the rest of the package is written in. None of them is ever a float.
+
+// An amount of money per share. A *unit* is its last decimal place.
+pub type Price = Decimal(8) where it >= 0
