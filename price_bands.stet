@@ -5,10 +5,17 @@ pub module
 must not panic
 
 import ./prices
+import ./references
+import ./refusals
 import ./ticks
 
 pub type Price = prices.Price
+pub type Shares = prices.Shares
 
 pub type TickStep = ticks.TickStep
 pub type TickGrid = ticks.TickGrid
 pub type GridError = ticks.GridError
+
+pub type Action = references.Action
+pub type Split = references.Split
+pub type Refusal = refusals.Refusal

@@ -2,3 +2,6 @@
 
 // An amount of money per share. A *unit* is its last decimal place.
 pub type Price = Decimal(8) where it >= 0
+
+// One side of a split's ratio.
+pub type Shares = Int where it >= 1

@@ -1,0 +1,90 @@
+// Adjusts a close for the day's corporate actions, with no rounding.
+
+import u128 { U128 }
+import ./prices { Price, Shares }
+import ./refusals { Refusal }
+
+// Holders get `new_shares` in place of every `old_shares`. A 5% stock dividend is 21 for 20.
+pub data Split { new_shares: Shares, old_shares: Shares }
+
+// A dividend is cash for each share that was held at the close, before any of the day's splits.
+pub type Action = split(Split) | dividend(Price)
+
+// An exact price of `numerator / denominator` units.
+pub data Reference { numerator: U128, denominator: Shares }
+
+// Takes all the dividends off the close, and then applies all the splits. Applying each action in
+// turn would make the answer depend on how the feed happens to be sorted.
+pub fn adjust(close: Price, actions: [Action]) -> Reference fails Refusal {
+  spec value = close.units - total_dividends(actions)
+  spec old_shares = shares_before(actions)
+  spec new_shares = shares_after(actions)
+
+  claim if value <= 0 {
+    fails :no_value_left
+  } else if max(old_shares, new_shares) > Int.max_value() {
+    fails :too_large
+  } else {
+    succeeds and result.numerator.value() == value * old_shares and result.denominator == new_shares
+  }
+
+  left = less_dividends(close, actions) else fail :no_value_left
+  before = multiply(actions.map(action => action.ratio().old_shares)) else fail :too_large
+  after = multiply(actions.map(action => action.ratio().new_shares)) else fail :too_large
+  Reference { numerator: u128.mul_wide(u64(left.units), u64(before)), denominator: after }
+}
+
+// Returns none if the dividends leave nothing.
+fn less_dividends(close: Price, actions: [Action]) -> Price? {
+  claim (result is none) == (total_dividends(actions) >= close.units)
+  claim if result is some(left) { left.units == close.units - total_dividends(actions) }
+
+  var left = close
+  for action in actions {
+    if action.cash() >= left { return none }
+    left -= action.cash()
+  }
+
+  if left == 0 { none } else { left }
+}
+
+// Returns none if the product doesn't fit.
+fn multiply(factors: [Shares]) -> Shares? {
+  claim (result is none) == (product(factors) > Int.max_value())
+  claim if result is some(total) { total == product(factors) }
+
+  var total: Shares = 1
+  for factor in factors { total = try total.checked_mul(factor) }
+  total
+}
+
+table Action.cash(self) -> Price {
+  :dividend(amount) => amount
+  :split(_)         => 0
+}
+
+table Action.ratio(self) -> Split {
+  :dividend(_)  => Split { new_shares: 1, old_shares: 1 }
+  :split(split) => split
+}
+
+// The claims are written in terms of these definitions, which don't share the code's helpers.
+
+pub spec fn total_dividends(actions: [Action]) -> Int {
+  actions.sum(action => if action is :dividend(amount) { amount.units } else { 0 })
+}
+
+pub spec fn shares_before(actions: [Action]) -> Int {
+  product(actions.map(action => if action is :split(split) { split.old_shares } else { 1 }))
+}
+
+pub spec fn shares_after(actions: [Action]) -> Int {
+  product(actions.map(action => if action is :split(split) { split.new_shares } else { 1 }))
+}
+
+spec fn product(factors: [Int]) -> Int {
+  claim if every factor in factors { factor >= 1 } { result >= 1 }
+
+  last = factors.last() else return 1
+  product(factors[..factors.size - 1]) * last
+}

@@ -1,0 +1,9 @@
+// Why an instrument has no band. Its orders then need a person's decision.
+pub table Refusal | message: Str {
+  no_value_left   | "the close, less any dividends, isn't above 0"
+  too_large       | "the numbers are too large to work with exactly"
+}
+
+Refusal is Shown {
+  fn text(self) -> Text { @message }
+}
