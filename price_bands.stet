@@ -8,13 +8,19 @@ import ./prices
 import ./references
 import ./refusals
 import ./ticks
+import ./tiers
 
 pub type Price = prices.Price
+pub type Percent = prices.Percent
 pub type Shares = prices.Shares
 
 pub type TickStep = ticks.TickStep
 pub type TickGrid = ticks.TickGrid
 pub type GridError = ticks.GridError
+
+pub type Tier = tiers.Tier
+pub type Tiers = tiers.Tiers
+pub type TierError = tiers.TierError
 
 pub type Action = references.Action
 pub type Split = references.Split

@@ -5,3 +5,6 @@ pub type Price = Decimal(8) where it >= 0
 
 // One side of a split's ratio.
 pub type Shares = Int where it >= 1
+
+// 7.5 means 7.5%.
+pub type Percent = Decimal(4) where it >= 0
