@@ -4,6 +4,7 @@ pub module
 
 must not panic
 
+import ./bands
 import ./prices
 import ./references
 import ./refusals
@@ -25,3 +26,6 @@ pub type TierError = tiers.TierError
 pub type Action = references.Action
 pub type Split = references.Split
 pub type Refusal = refusals.Refusal
+
+pub type Rules = bands.Rules
+pub type Band = bands.Band

@@ -1,6 +1,4 @@
-fn split(new_shares: Shares, old_shares: Shares) -> Action {
-  :split(Split { new_shares, old_shares })
-}
+import ./samples { split }
 
 // Whether the reference is exactly `price / divisor`.
 fn Reference.equals(self, price: Price, divisor: u64 = 1) -> Bool {

@@ -1,6 +1,7 @@
 // Why an instrument has no band. Its orders then need a person's decision.
 pub table Refusal | message: Str {
   no_value_left   | "the close, less any dividends, isn't above 0"
+  no_tick_in_band | "no price on the tick grid is inside the band"
   too_large       | "the numbers are too large to work with exactly"
 }
 

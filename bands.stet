@@ -1,0 +1,142 @@
+// Sets a band around an adjusted reference, and rounds its edges inward onto the tick grid.
+
+import u128 { U128 }
+import ./prices { Percent, Price }
+import ./references { Action, Reference }
+import ./refusals { Refusal }
+import ./ticks { TickGrid }
+import ./tiers { Tiers }
+
+// 100%, in a Percent's units.
+const whole = 1_000_000
+
+pub data Rules { ticks: TickGrid, tiers: Tiers }
+
+// `reference` is rounded down to a Price for display. The edges come from its exact value.
+pub type Band {
+  pub readonly reference: Price,
+  pub readonly percent: Percent,
+  pub readonly lower: Price,
+  pub readonly upper: Price,
+}
+  claim 0 < @lower <= @upper
+
+// Whether an order at `price` can go ahead without review. Both edges are inside the band.
+pub fn Band.contains(self, price: Price) -> Bool { @lower <= price <= @upper }
+
+// Returns the band for an instrument that closed at `close` and has `actions` today.
+pub fn Rules.band(self, close: Price, actions: [Action]) -> Band fails Refusal {
+  spec left = close.units - references.total_dividends(actions)
+  spec old_shares = references.shares_before(actions)
+  spec new_shares = references.shares_after(actions)
+  spec value = left * old_shares
+
+  claim if succeeds { @is_band(result, value, new_shares) }
+
+  // It's only refused for a true reason.
+  claim (fails :no_value_left) == (left <= 0)
+  claim if fails :no_tick_in_band { @has_no_tick(value, new_shares) }
+  claim if fails :too_large {
+    max(old_shares, new_shares) > Int.max_value() or @is_too_large(value, new_shares)
+  }
+
+  @band_around(references.adjust(close, actions))
+}
+
+fn Rules.band_around(self, exact: Reference) -> Band fails Refusal {
+  spec value = exact.numerator.value()
+  spec shares = exact.denominator
+
+  claim if succeeds { @is_band(result, value, shares) }
+  claim if fails :no_tick_in_band { @has_no_tick(value, shares) }
+  claim if fails :too_large { @is_too_large(value, shares) }
+
+  // A threshold is a whole number of units, so rounding down can't take the reference below one.
+  reference = scale(exact, whole, :down) else fail :too_large
+  percent = @tiers.percent_at(reference)
+
+  // Ticks are whole units too, so rounding inward to a unit first doesn't skip any.
+  highest = scale(exact, u64(whole) + u64(percent.units), :down) else fail :too_large
+
+  // From 100% on, the band takes in every price below the reference.
+  lowest = scale(exact, u64(max(whole - percent.units, 0)), :up) else fail :too_large
+
+  upper = @ticks.round_down(highest) else fail :no_tick_in_band
+  if upper < lowest { fail :no_tick_in_band }
+  lower = @ticks.round_up(lowest) else panic("the upper edge is a tick at or above it")
+  Band { reference, percent, lower, upper }
+}
+
+type Direction = down | up
+
+// Returns `exact * factor / whole`, rounded to a unit, or none if that's too large.
+fn scale(exact: Reference, factor: u64, direction: Direction) -> Price? {
+  spec top = exact.numerator.value() * factor
+  spec bottom = exact.denominator * whole
+
+  claim if result is some(price) {
+    match direction {
+      :down => price.units * bottom <= top < (price.units + 1) * bottom
+      :up => (price.units - 1) * bottom < top <= price.units * bottom
+    }
+  }
+
+  claim if result is none { top >= 1 << 128 or top > Int.max_value() * bottom }
+
+  product = try exact.numerator.checked_mul(U128 { low: factor })
+  divisor = u128.mul_wide(u64(exact.denominator), whole)
+  (quotient, remainder) = product.divmod(divisor) else panic("a denominator is at least 1")
+  if quotient.high != 0 { return none }
+  carry = if direction == :up and remainder != u128.zero { 1 } else { 0 }
+  Price.units(try Int.of(i128(quotient.low) + carry))
+}
+
+// The claims are written in terms of these definitions. In each, the exact reference is
+// `value / shares` units, and fractions are compared by multiplying out.
+
+spec fn is_in_unrounded_band(price: Int, value: Int, shares: Int, percent: Percent) -> Bool {
+  value * (whole - percent.units) <= price * shares * whole <= value * (whole + percent.units)
+}
+
+spec fn Rules.is_tier(self, at: Int, value: Int, shares: Int) -> Bool {
+  rows = @tiers.rows
+  rows[at].from.units * shares <= value
+    and (at == rows.size - 1 or value < rows[at + 1].from.units * shares)
+}
+
+// The band has its tier's percentage, and its edges are the outermost ticks in the unrounded band.
+spec fn Rules.is_band(self, band: Band, value: Int, shares: Int) -> Bool {
+  band.reference.units * shares <= value < (band.reference.units + 1) * shares
+    and (every at, tier in @tiers.rows {
+      if @is_tier(at, value, shares) { band.percent == tier.percent }
+    })
+    and @ticks.is_tick(band.lower.units)
+    and @ticks.is_tick(band.upper.units)
+    and is_in_unrounded_band(band.lower.units, value, shares, band.percent)
+    and is_in_unrounded_band(band.upper.units, value, shares, band.percent)
+    and every price: Int {
+      if @ticks.is_tick(price) and is_in_unrounded_band(price, value, shares, band.percent) {
+        band.lower.units <= price <= band.upper.units
+      }
+    }
+}
+
+spec fn Rules.has_no_tick(self, value: Int, shares: Int) -> Bool {
+  every at, tier in @tiers.rows {
+    if @is_tier(at, value, shares) {
+      every price: Int {
+        not (@ticks.is_tick(price) and is_in_unrounded_band(price, value, shares, tier.percent))
+      }
+    }
+  }
+}
+
+// The unrounded upper edge is above the largest Price, or its numerator doesn't fit in 128 bits.
+spec fn Rules.is_too_large(self, value: Int, shares: Int) -> Bool {
+  every at, tier in @tiers.rows {
+    if @is_tier(at, value, shares) {
+      top = value * (whole + tier.percent.units)
+      top > Int.max_value() * shares * whole or top >= 1 << 128
+    }
+  }
+}

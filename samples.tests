@@ -1,0 +1,22 @@
+// Rules and actions for the other tests to share.
+
+import ./bands { Rules }
+import ./prices { Percent, Price, Shares }
+import ./references { Action, Split }
+import ./ticks { TickGrid, TickStep }
+import ./tiers { Tier, Tiers }
+
+pub fn rules_of(ticks: [(Price, Price)], tiers: [(Price, Percent)]) -> Rules {
+  Rules {
+    ticks: TickGrid.new(ticks.map(((from, tick)) => TickStep { from, tick })),
+    tiers: Tiers.new(tiers.map(((from, percent)) => Tier { from, percent })),
+  }
+}
+
+pub fn sample_rules() -> Rules {
+  rules_of([(0, 0.0001), (1, 0.01), (100, 0.05)], [(0, 20), (3, 10), (500, 5)])
+}
+
+pub fn split(new_shares: Shares, old_shares: Shares) -> Action {
+  :split(Split { new_shares, old_shares })
+}
