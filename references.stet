@@ -74,12 +74,16 @@ pub spec fn total_dividends(actions: [Action]) -> Int {
   actions.sum(action => if action is :dividend(amount) { amount.units } else { 0 })
 }
 
-pub spec fn shares_before(actions: [Action]) -> Int {
-  product(actions.map(action => if action is :split(split) { split.old_shares } else { 1 }))
+pub spec fn shares_before(actions: [Action]) -> Int { product(actions.map(old_side)) }
+
+pub spec fn shares_after(actions: [Action]) -> Int { product(actions.map(new_side)) }
+
+spec fn old_side(action: Action) -> Int {
+  if action is :split(split) { split.old_shares } else { 1 }
 }
 
-pub spec fn shares_after(actions: [Action]) -> Int {
-  product(actions.map(action => if action is :split(split) { split.new_shares } else { 1 }))
+spec fn new_side(action: Action) -> Int {
+  if action is :split(split) { split.new_shares } else { 1 }
 }
 
 spec fn product(factors: [Int]) -> Int {
@@ -87,4 +91,35 @@ spec fn product(factors: [Int]) -> Int {
 
   last = factors.last() else return 1
   product(factors[..factors.size - 1]) * last
+}
+
+// A day's actions come to the same totals in any order.
+pub proof fn totals_ignore_order(a: [Action], b: [Action]) {
+  require is_permutation(a, b)
+
+  claim total_dividends(a) == total_dividends(b)
+  claim shares_before(a) == shares_before(b) and shares_after(a) == shares_after(b)
+
+  product_ignores_order(a.map(old_side), b.map(old_side))
+  product_ignores_order(a.map(new_side), b.map(new_side))
+}
+
+// By induction: take the last factor off `a`, and the same factor out of `b`.
+proof fn product_ignores_order(a: [Int], b: [Int]) {
+  require is_permutation(a, b)
+
+  claim product(a) == product(b)
+
+  last = a.last() else return
+  at = b.find(last) else return
+  factor_out(b, at)
+  product_ignores_order(a[..a.size - 1], b.without(at))
+}
+
+proof fn factor_out(factors: [Int], at: Int) {
+  require 0 <= at < factors.size
+
+  claim product(factors) == product(factors.without(at)) * factors[at]
+
+  if at < factors.size - 1 { factor_out(factors[..factors.size - 1], at) }
 }
