@@ -34,6 +34,7 @@ pub fn Rules.band(self, close: Price, actions: [Action]) -> Band fails Refusal {
   claim if succeeds { @is_band(result, value, new_shares) }
 
   // It's only refused for a true reason.
+  claim succeeds or fails :no_value_left or fails :no_tick_in_band or fails :too_large
   claim (fails :no_value_left) == (left <= 0)
   claim if fails :no_tick_in_band { @has_no_tick(value, new_shares) }
   claim if fails :too_large {
@@ -48,6 +49,7 @@ fn Rules.band_around(self, exact: Reference) -> Band fails Refusal {
   spec shares = exact.denominator
 
   claim if succeeds { @is_band(result, value, shares) }
+  claim succeeds or fails :no_tick_in_band or fails :too_large
   claim if fails :no_tick_in_band { @has_no_tick(value, shares) }
   claim if fails :too_large { @is_too_large(value, shares) }
 

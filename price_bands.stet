@@ -5,6 +5,7 @@ pub module
 must not panic
 
 import ./bands
+import ./days
 import ./prices
 import ./references
 import ./refusals
@@ -29,3 +30,8 @@ pub type Refusal = refusals.Refusal
 
 pub type Rules = bands.Rules
 pub type Band = bands.Band
+
+pub type Close = days.Close
+pub type CorporateAction = days.CorporateAction
+pub type Outcome = days.Outcome
+pub type Day = days.Day

@@ -1,15 +1,9 @@
 // The laws that compare two calls. This file is only here for its proofs.
 
-import ./bands { Band, Rules }
+import ./bands { Rules }
+import ./days { outcome }
 import ./prices { Price }
 import ./references { Action }
-import ./refusals { Refusal }
-
-type Outcome = banded(Band) | refused(Refusal)
-
-fn outcome(rules: Rules, close: Price, actions: [Action]) -> Outcome {
-  :banded(rules.band(close, actions) catch refusal { return :refused(refusal) })
-}
 
 // However the actions are listed, an instrument gets the same band or the same refusal.
 pub proof fn order_is_ignored(rules: Rules, close: Price, a: [Action], b: [Action]) {

@@ -1,8 +1,11 @@
 // Why an instrument has no band. Its orders then need a person's decision.
-pub table Refusal | message: Str {
-  no_value_left   | "the close, less any dividends, isn't above 0"
-  no_tick_in_band | "no price on the tick grid is inside the band"
-  too_large       | "the numbers are too large to work with exactly"
+pub table Refusal    | message: Str {
+  no_close           | "there's no closing price"
+  conflicting_closes | "it's listed with different closing prices"
+  repeated_action    | "the same corporate action is listed twice"
+  no_value_left      | "the close, less any dividends, isn't above 0"
+  no_tick_in_band    | "no price on the tick grid is inside the band"
+  too_large          | "the numbers are too large to work with exactly"
 }
 
 Refusal is Shown {

@@ -1,0 +1,78 @@
+// A whole market's bands for one day. A problem with one instrument doesn't affect the others.
+
+import ./bands { Band, Rules }
+import ./prices { Price }
+import ./references { Action }
+import ./refusals { Refusal }
+
+// `price` is none for an instrument that's listed without a close.
+pub data Close { symbol: Text, price: Price? }
+
+pub data CorporateAction { symbol: Text, action: Action }
+
+pub type Outcome = banded(Band) | refused(Refusal)
+
+// Has each symbol that has a close or an action, in the order that they were first listed.
+pub type Day { pub readonly outcomes: Map<Text, Outcome> }
+
+pub fn Day.new(rules: Rules, closes: [Close], actions: [CorporateAction]) -> Day {
+  // Each symbol is judged on all of its own rows, and on no others.
+  claim every symbol, found in result.outcomes {
+    found == judge(
+      rules,
+      closes.filter(row => row.symbol == symbol),
+      actions.filter(row => row.symbol == symbol),
+    )
+  }
+
+  claim every row in closes { result.outcomes.has(row.symbol) }
+  claim every row in actions { result.outcomes.has(row.symbol) }
+
+  closes_by_symbol = closes.group_by(row => row.symbol)
+  actions_by_symbol = actions.group_by(row => row.symbol)
+  var outcomes = Map<Text, Outcome>()
+  for symbol, own_closes in closes_by_symbol {
+    outcomes[symbol] = judge(rules, own_closes, actions_by_symbol.get(symbol) else [])
+  }
+
+  // An action with no close may be a misspelled symbol, so it's reported.
+  for symbol, _ in actions_by_symbol {
+    invariant every row in closes { outcomes.has(row.symbol) }
+    invariant every row in actions { _rest.has(row.symbol) or outcomes.has(row.symbol) }
+
+    if not closes_by_symbol.has(symbol) { outcomes[symbol] = :refused(:no_close) }
+  }
+
+  Day { outcomes }
+}
+
+// Fails with `no_close` for a symbol that wasn't listed at all.
+pub fn Day.band(self, symbol: Str) -> Band fails Refusal {
+  match @outcomes.get(symbol) else fail :no_close {
+    :banded(band) => band
+    :refused(refusal) => fail refusal
+  }
+}
+
+// Decides one instrument's outcome from its rows.
+fn judge(rules: Rules, closes: [Close], rows: [CorporateAction]) -> Outcome {
+  // A band only comes from a close that's beyond doubt, and takes in every action.
+  claim if result is :banded(_) {
+    closes.size > 0 and every row in closes {
+      row.price is some(close) and result == outcome(rules, close, rows.map(each => each.action))
+    }
+  }
+
+  first = closes.first() else return :refused(:no_close)
+  if closes.any(other => other.price != first.price) { return :refused(:conflicting_closes) }
+  close = first.price else return :refused(:no_close)
+
+  // If the feed sent a row again, applying it twice would put the band in the wrong place.
+  actions = rows.map(row => row.action)
+  if Set.of(actions).size < actions.size { return :refused(:repeated_action) }
+  outcome(rules, close, actions)
+}
+
+pub fn outcome(rules: Rules, close: Price, actions: [Action]) -> Outcome {
+  :banded(rules.band(close, actions) catch refusal { return :refused(refusal) })
+}
