@@ -27,6 +27,9 @@ pub fn Day.new(rules: Rules, closes: [Close], actions: [CorporateAction]) -> Day
 
   claim every row in closes { result.outcomes.has(row.symbol) }
   claim every row in actions { result.outcomes.has(row.symbol) }
+  claim every symbol, _ in result.outcomes {
+    closes.any(row => row.symbol == symbol) or actions.any(row => row.symbol == symbol)
+  }
 
   closes_by_symbol = closes.group_by(row => row.symbol)
   actions_by_symbol = actions.group_by(row => row.symbol)
@@ -55,7 +58,7 @@ pub fn Day.band(self, symbol: Str) -> Band fails Refusal {
 }
 
 // Decides one instrument's outcome from its rows.
-fn judge(rules: Rules, closes: [Close], rows: [CorporateAction]) -> Outcome {
+pub fn judge(rules: Rules, closes: [Close], rows: [CorporateAction]) -> Outcome {
   // A band only comes from a close that's beyond doubt, and takes in every action.
   claim if result is :banded(_) {
     closes.size > 0 and every row in closes {
