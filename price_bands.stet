@@ -35,3 +35,74 @@ pub type Close = days.Close
 pub type CorporateAction = days.CorporateAction
 pub type Outcome = days.Outcome
 pub type Day = days.Day
+
+// Why a source couldn't be read in full. `invalid` holds a line number, and what's wrong there.
+pub type ReadProblem = missing | unreadable(Text) | invalid(Int, Text) | timed_out | canceled
+
+pub data LoadError { path: Text, problem: ReadProblem }
+
+LoadError is Shown {
+  fn text(self) -> Text {
+    match @problem {
+      :missing => "{@path} is missing"
+      :unreadable(reason) => "{@path} can't be read: {reason}"
+      :invalid(line, reason) => "{@path}, line {line}: {reason}"
+      :timed_out => "reading {@path} timed out"
+      :canceled => "reading {@path} was canceled"
+    }
+  }
+}
+
+// The two sources. A provider returns all of the rows at `path`, or else fails. The paths are text,
+// and the operations don't say `reads path`, since only a fully trusted package may call one that
+// does. The provider decides what a path can reach.
+pub port ActionFeed {
+  read(path: Str) readonly within forever -> ok(List<CorporateAction>) | failed(ReadProblem)
+}
+
+pub port PriceFile {
+  read(path: Str) readonly within forever -> ok(List<Close>) | failed(ReadProblem)
+}
+
+// Reads the last closes and the day's corporate actions, and sets each instrument's band.
+pub fn load(rules: Rules, closes_path: Str, actions_path: Str) -> Day fails LoadError
+    uses ActionFeed, PriceFile {
+  // Without the feed, a close that needs adjusting would look like one that doesn't.
+  claim if succeeds {
+    any PriceFile.read(first_path) returned :ok(close_rows) {
+      any ActionFeed.read(second_path) returned :ok(action_rows) {
+        first_path == closes_path
+          and second_path == actions_path
+          and identical(result, Day.new(rules, close_rows, action_rows))
+      }
+    }
+  }
+
+  closes = read_closes(closes_path)
+  actions = read_actions(actions_path)
+  Day.new(rules, closes, actions)
+}
+
+fn read_closes(path: Str) -> List<Close> {
+  problem: ReadProblem = match PriceFile.read(path) {
+    :ok(closes) => return closes
+    :failed(reason) => reason
+    :timed_out => :timed_out
+    :canceled => :canceled
+    :malformed => :unreadable("the call to its provider broke")
+  }
+
+  fail LoadError { path, problem }
+}
+
+fn read_actions(path: Str) -> List<CorporateAction> {
+  problem: ReadProblem = match ActionFeed.read(path) {
+    :ok(actions) => return actions
+    :failed(reason) => reason
+    :timed_out => :timed_out
+    :canceled => :canceled
+    :malformed => :unreadable("the call to its provider broke")
+  }
+
+  fail LoadError { path, problem }
+}

@@ -1,0 +1,37 @@
+// These see only what a user's tests would.
+
+import price_bands { ActionFeed, Day, LoadError, PriceFile }
+import ../samples { sample_rules }
+
+with price_bands
+
+fn load() -> Day {
+  price_bands.load(sample_rules(), "closes.csv", "actions.csv")
+}
+
+test "a day is loaded from the two paths that were named" {
+  PriceFile.set_close("ACME", 100)
+  ActionFeed.add_split("ACME", new_shares: 2, old_shares: 1)
+  ActionFeed.add_dividend("ACME", 4)
+  band = load().band("ACME")
+  expect band.lower == 43.2 and band.upper == 52.8
+  expect PriceFile.read.calls[0].args.path == "closes.csv"
+  expect ActionFeed.read.calls[0].args.path == "actions.csv"
+}
+
+test "the fake price file keeps a symbol's latest close" {
+  PriceFile.set_close("ACME", 100)
+  PriceFile.set_close("ACME", 80)
+  expect load().band("ACME").reference == 80
+}
+
+test "there are no bands without the action feed" {
+  PriceFile.set_close("ACME", 100)
+  ActionFeed.read.answer_next(each(:failed(:missing), :timed_out, :canceled, :malformed))
+  expect load() fails LoadError { path: "actions.csv", .. }
+}
+
+test "there are no bands without the price file" {
+  PriceFile.read.answer_next(each(:failed(:missing), :timed_out, :canceled, :malformed))
+  expect load() fails LoadError { path: "closes.csv", .. }
+}
