@@ -1,5 +1,7 @@
 // A whole market's bands for one day. A problem with one instrument doesn't affect the others.
 
+must not panic
+
 import ./bands { Band, Rules }
 import ./prices { Price }
 import ./references { Action }

@@ -1,8 +1,9 @@
 // Fakes of the two sources, for the tests of programs that use this package. A test that says
 // `with price_bands` gets an empty one of each.
 //
-// Both give the same rows for any path. To see which path was read, look at `PriceFile.read.calls`.
-// To make a read fail, write `ActionFeed.read.answer_next(:failed(:missing))`.
+// Both give the same rows for any path. To see which path was read, look at
+// `PriceFile.read_closes.calls`. To make a read fail, write
+// `ActionFeed.read_actions.answer_next(:failed(:missing))`.
 
 with ActionFeed = FakeActionFeed {}, PriceFile = FakePriceFile {}
 
@@ -18,7 +19,7 @@ pub fn FakeActionFeed.add_dividend(edit self, symbol: Str, amount: Price) {
 }
 
 pub FakeActionFeed is ActionFeed {
-  fn read(self, _path: Str) -> ActionFeed.read { :ok(@rows) }
+  fn read_actions(self, _path: Str) -> ActionFeed.read_actions { :ok(@rows) }
 }
 
 pub shared data FakePriceFile { rows: List<Close> = [] }
@@ -30,5 +31,5 @@ pub fn FakePriceFile.set_close(edit self, symbol: Str, price: Price) {
 }
 
 pub FakePriceFile is PriceFile {
-  fn read(self, _path: Str) -> PriceFile.read { :ok(@rows) }
+  fn read_closes(self, _path: Str) -> PriceFile.read_closes { :ok(@rows) }
 }

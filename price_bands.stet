@@ -2,9 +2,12 @@
 
 pub module
 
-must not panic
+// The CSV library's decoder is recursive, which rules out `must not panic` here. days.stet has it.
+must only panic explicitly
 
+import grants
 import ./bands
+import ./csv_formats
 import ./days
 import ./prices
 import ./references
@@ -57,11 +60,11 @@ LoadError is Shown {
 // and the operations don't say `reads path`, since only a fully trusted package may call one that
 // does. The provider decides what a path can reach.
 pub port ActionFeed {
-  read(path: Str) readonly within forever -> ok(List<CorporateAction>) | failed(ReadProblem)
+  read_actions(path: Str) readonly within forever -> ok(List<CorporateAction>) | failed(ReadProblem)
 }
 
 pub port PriceFile {
-  read(path: Str) readonly within forever -> ok(List<Close>) | failed(ReadProblem)
+  read_closes(path: Str) readonly within forever -> ok(List<Close>) | failed(ReadProblem)
 }
 
 // Reads the last closes and the day's corporate actions, and sets each instrument's band.
@@ -69,8 +72,8 @@ pub fn load(rules: Rules, closes_path: Str, actions_path: Str) -> Day fails Load
     uses ActionFeed, PriceFile {
   // Without the feed, a close that needs adjusting would look like one that doesn't.
   claim if succeeds {
-    any PriceFile.read(first_path) returned :ok(close_rows) {
-      any ActionFeed.read(second_path) returned :ok(action_rows) {
+    any PriceFile.read_closes(first_path) returned :ok(close_rows) {
+      any ActionFeed.read_actions(second_path) returned :ok(action_rows) {
         first_path == closes_path
           and second_path == actions_path
           and identical(result, Day.new(rules, close_rows, action_rows))
@@ -78,13 +81,13 @@ pub fn load(rules: Rules, closes_path: Str, actions_path: Str) -> Day fails Load
     }
   }
 
-  closes = read_closes(closes_path)
-  actions = read_actions(actions_path)
+  closes = load_closes(closes_path)
+  actions = load_actions(actions_path)
   Day.new(rules, closes, actions)
 }
 
-fn read_closes(path: Str) -> List<Close> {
-  problem: ReadProblem = match PriceFile.read(path) {
+fn load_closes(path: Str) -> List<Close> {
+  problem: ReadProblem = match PriceFile.read_closes(path) {
     :ok(closes) => return closes
     :failed(reason) => reason
     :timed_out => :timed_out
@@ -95,8 +98,8 @@ fn read_closes(path: Str) -> List<Close> {
   fail LoadError { path, problem }
 }
 
-fn read_actions(path: Str) -> List<CorporateAction> {
-  problem: ReadProblem = match ActionFeed.read(path) {
+fn load_actions(path: Str) -> List<CorporateAction> {
+  problem: ReadProblem = match ActionFeed.read_actions(path) {
     :ok(actions) => return actions
     :failed(reason) => reason
     :timed_out => :timed_out
@@ -105,4 +108,31 @@ fn read_actions(path: Str) -> List<CorporateAction> {
   }
 
   fail LoadError { path, problem }
+}
+
+// Provides both sources from CSV files. Paths are relative to `folder`, and can't leave it.
+pub data CsvFolder { folder: grants.Readable }
+
+pub CsvFolder is PriceFile {
+  fn read_closes(self, path: Str) -> PriceFile.read_closes uses files.read {
+    text = @read_text(path) catch problem { return :failed(problem) }
+    :ok(csv_formats.parse_closes(text) catch e { return :failed(:invalid(e.line, e.reason)) })
+  }
+}
+
+pub CsvFolder is ActionFeed {
+  fn read_actions(self, path: Str) -> ActionFeed.read_actions uses files.read {
+    text = @read_text(path) catch problem { return :failed(problem) }
+    :ok(csv_formats.parse_actions(text) catch e { return :failed(:invalid(e.line, e.reason)) })
+  }
+}
+
+fn CsvFolder.read_text(self, path: Str) -> Text fails ReadProblem {
+  @folder.read_text(path) catch e {
+    match e.reason {
+      :missing => fail :missing
+      :canceled => fail :canceled
+      else => fail :unreadable("{e.reason}")
+    }
+  }
 }

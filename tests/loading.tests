@@ -15,8 +15,8 @@ test "a day is loaded from the two paths that were named" {
   ActionFeed.add_dividend("ACME", 4)
   band = load().band("ACME")
   expect band.lower == 43.2 and band.upper == 52.8
-  expect PriceFile.read.calls[0].args.path == "closes.csv"
-  expect ActionFeed.read.calls[0].args.path == "actions.csv"
+  expect PriceFile.read_closes.calls[0].args.path == "closes.csv"
+  expect ActionFeed.read_actions.calls[0].args.path == "actions.csv"
 }
 
 test "the fake price file keeps a symbol's latest close" {
@@ -27,11 +27,11 @@ test "the fake price file keeps a symbol's latest close" {
 
 test "there are no bands without the action feed" {
   PriceFile.set_close("ACME", 100)
-  ActionFeed.read.answer_next(each(:failed(:missing), :timed_out, :canceled, :malformed))
+  ActionFeed.read_actions.answer_next(each(:failed(:missing), :timed_out, :canceled, :malformed))
   expect load() fails LoadError { path: "actions.csv", .. }
 }
 
 test "there are no bands without the price file" {
-  PriceFile.read.answer_next(each(:failed(:missing), :timed_out, :canceled, :malformed))
+  PriceFile.read_closes.answer_next(each(:failed(:missing), :timed_out, :canceled, :malformed))
   expect load() fails LoadError { path: "closes.csv", .. }
 }

@@ -1,0 +1,83 @@
+// Reads the CSV forms of the price file and the action feed.
+
+import csv
+import ./days { Close, CorporateAction }
+import ./prices { Price, Shares }
+import ./references { Action, Split }
+
+// One bad row fails the whole file, since skipping it could leave a close unadjusted.
+pub data BadLine { line: Int, reason: Text }
+
+type Symbol = Text where not it.is_empty(), "can't be blank"
+
+data CloseRow { symbol: Symbol, close: Price? }
+CloseRow is csv.Csv
+
+type Kind = split | dividend
+
+data ActionRow {
+  symbol: Symbol,
+  action: Kind,
+  new_shares: Shares?,
+  old_shares: Shares?,
+  amount: Price?,
+}
+
+ActionRow is csv.Csv
+
+pub fn parse_closes(text: Str) -> List<Close> fails BadLine {
+  parse_rows<CloseRow>(text).map(((_, row)) => Close { symbol: row.symbol, price: row.close })
+}
+
+pub fn parse_actions(text: Str) -> List<CorporateAction> fails BadLine {
+  parse_rows<ActionRow>(text)
+    .map(((line, row)) => CorporateAction { symbol: row.symbol, action: row.to_action(line) })
+}
+
+// A cell that the action has no use for is refused, since it may be a second action.
+fn ActionRow.to_action(self, line: Int) -> Action fails BadLine {
+  match (@action, @new_shares, @old_shares, @amount) {
+    (:split, some(new_shares), some(old_shares), none) => :split(Split { new_shares, old_shares })
+    (:dividend, none, none, some(amount)) => :dividend(amount)
+    (:split, _, _, _) => fail BadLine {
+      line,
+      reason: "a split needs new_shares and old_shares, and no amount",
+    }
+    (:dividend, _, _, _) => fail BadLine {
+      line,
+      reason: "a dividend needs an amount, and no shares",
+    }
+  }
+}
+
+// Returns each row with its line number.
+fn parse_rows<Row: csv.Csv + Owned>(text: Str) -> List<(Int, Row)> fails BadLine {
+  var rows = List<(Int, Row)>()
+  {
+    var reader = csv.named_reader(text, ',')
+
+    // Checked even if there are no rows, so that an empty download isn't a day without actions.
+    for column in csv.column_names<Row>() {
+      if not reader.names.any(name => name.trim() == column) {
+        fail BadLine { line: reader.line, reason: "there's no column called {column}" }
+      }
+    }
+
+    while reader.next() {
+      rows.push((reader.line, reader.decode<Row>(csv.RecordOptions { trim_cells: true })))
+    }
+  } catch e {
+    fail match e {
+      csv.ParseError(bad) => BadLine { line: bad.line, reason: "{bad.kind.message()}" }
+      csv.RecordError(bad) => BadLine { line: bad.line, reason: describe(bad) }
+      BadLine(bad) => bad
+    }
+  }
+
+  rows
+}
+
+fn describe(error: csv.RecordError) -> Text {
+  hint = if error.hint.is_empty() { "" } else { " ({error.hint})" }
+  "{error.column}: {error.message}{hint}"
+}

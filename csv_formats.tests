@@ -1,0 +1,63 @@
+import ./samples { split }
+
+const header = "symbol,action,new_shares,old_shares,amount\n"
+
+test "closes are read by column name, as a spreadsheet saves them" {
+  text = "\u{feff}volume, close, symbol\r\n12, 41.37, ACME\r\n\r\n0,,\"NEW\"\r\n"
+  expect parse_closes(text)
+    == [Close { symbol: "ACME", price: 41.37 }, Close { symbol: "NEW", price: none }]
+}
+
+test "splits and dividends are read" {
+  expect parse_actions("{header}ACME,split,3,2,\nBOLT, dividend, , , 0.125\n") == [
+    CorporateAction { symbol: "ACME", action: split(3, 2) },
+    CorporateAction { symbol: "BOLT", action: :dividend(0.125) },
+  ]
+}
+
+test "a day with no actions still has its header" {
+  expect parse_actions(header) == []
+  expect parse_actions(each("", "\n", "symbol,action\n", "symbol,close\n")) fails BadLine {
+    line: 1,
+    ..,
+  }
+
+  expect parse_closes(each("", header)) fails BadLine { line: 1, .. }
+}
+
+test "a close that isn't exactly a price fails the file" {
+  row = each("BOLT,-1", "BOLT,n/a", "BOLT,1.000000001", "BOLT,1e11", "BOLT,1,000", "BOLT", " ,5")
+  expect parse_closes("symbol,close\nACME,1\n{row}\n") fails BadLine { line: 3, .. }
+}
+
+test "an action that isn't understood in full fails the file" {
+  row = each(
+    "BOLT,spinoff,1,4,",
+    "BOLT,split,2,,",
+    "BOLT,split,0,1,",
+    "BOLT,split,2,-1,",
+    "BOLT,split,1.5,1,",
+    "BOLT,split,2,1,0.50",
+    "BOLT,dividend,,,",
+    "BOLT,dividend,,,-0.50",
+    "BOLT,dividend,2,1,0.50",
+    ",dividend,,,0.50",
+    "BOLT,split,2",
+    "\"BOLT,split,2,1,",
+  )
+
+  expect parse_actions("{header}ACME,split,2,1,\n{row}\n") fails BadLine { line: 3, .. }
+}
+
+test "any prices and ratios read back exactly" (closes: List<Price>, actions: List<Action>) {
+  close_lines = closes.map(price => "ACME,{price}\n").join("")
+  expect parse_closes("symbol,close\n{close_lines}")
+    == closes.map(price => Close { symbol: "ACME", price })
+
+  action_lines = actions.map(action => match action {
+    :split(ratio) => "ACME,split,{ratio.new_shares},{ratio.old_shares},\n"
+    :dividend(amount) => "ACME,dividend,,,{amount}\n"
+  })
+
+  expect parse_actions("{header}{action_lines.join("")}").map(row => row.action) == actions
+}

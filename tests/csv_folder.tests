@@ -1,0 +1,54 @@
+import grants
+import price_bands { ActionFeed, CsvFolder, Day, LoadError, PriceFile }
+import sim
+import system { FakeDisk }
+import ../samples { sample_rules }
+
+fn disk_with_files() -> FakeDisk {
+  var disk = FakeDisk.new()
+  disk.write_file("data/closes.csv", "symbol,close\nACME,100\n")
+  disk.write_file(
+    "data/actions.csv",
+    "symbol,action,new_shares,old_shares,amount\nACME,split,2,1,\n",
+  )
+  disk
+}
+
+with Fs, Disk, FileInfo, FileControl = disk_with_files()
+
+fn load(actions_path: Str = "actions.csv") -> Day {
+  with PriceFile, ActionFeed = CsvFolder { folder: grants.readable("data") } {
+    price_bands.load(sample_rules(), "closes.csv", actions_path)
+  }
+}
+
+fn message(actions_path: Str) -> Text {
+  _ = load(actions_path) catch LoadError(e) { return "{e}" }
+  "loaded"
+}
+
+test "a day is loaded from a folder" {
+  band = load().band("ACME")
+  expect band.lower == 45 and band.upper == 55
+}
+
+test "a failure says which file, and what's wrong with it" {
+  Fs.write_file("data/bad.csv", "symbol,action,new_shares,old_shares,amount\nACME,split,0,1,\n")
+  Fs.write_file("data/binary.csv", [0xff])
+  expect message("absent.csv") == "absent.csv is missing"
+  expect message("closes.csv") == "closes.csv, line 1: there's no column called action"
+  expect message("bad.csv") == "bad.csv, line 2: new_shares: must be at least 1"
+  expect message("binary.csv") == "binary.csv can't be read: it isn't UTF-8 text"
+}
+
+test "a path can't leave the folder" {
+  Fs.write_file("outside.csv", "symbol,action,new_shares,old_shares,amount\n")
+  expect load("../outside.csv") fails LoadError { problem: :unreadable(_), .. }
+}
+
+test "whatever the disk does, a band that's given was adjusted" {
+  simulate(() => {
+    day = load() catch LoadError(_) { return }
+    expect day.band("ACME").reference == 50
+  })
+}
