@@ -16,9 +16,9 @@ fn disk_with_files() -> FakeDisk {
 
 with Fs, Disk, FileInfo, FileControl = disk_with_files()
 
-fn load(actions_path: Str = "actions.csv") -> Day {
+fn load(actions_path: Str = "actions.csv", closes_path: Str = "closes.csv") -> Day {
   with PriceFile, ActionFeed = CsvFolder { folder: grants.readable("data") } {
-    price_bands.load(sample_rules(), "closes.csv", actions_path)
+    price_bands.load(sample_rules(), closes_path, actions_path)
   }
 }
 
@@ -39,6 +39,11 @@ test "a failure says which file, and what's wrong with it" {
   expect message("closes.csv") == "closes.csv, line 1: there's no column called action"
   expect message("bad.csv") == "bad.csv, line 2: new_shares: must be at least 1"
   expect message("binary.csv") == "binary.csv can't be read: it isn't UTF-8 text"
+}
+
+test "a price file that's missing or wrong fails the load too" {
+  expect load(closes_path: "absent.csv") fails LoadError { path: "absent.csv", problem: :missing }
+  expect load(closes_path: "actions.csv") fails LoadError { problem: :invalid(1, _), .. }
 }
 
 test "a path can't leave the folder" {

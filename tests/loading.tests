@@ -35,3 +35,10 @@ test "there are no bands without the price file" {
   PriceFile.read_closes.answer_next(each(:failed(:missing), :timed_out, :canceled, :malformed))
   expect load() fails LoadError { path: "closes.csv", .. }
 }
+
+test "a read that was cut off says so" {
+  PriceFile.read_closes.answer_next(:timed_out)
+  expect load() fails LoadError { path: "closes.csv", problem: :timed_out }
+  ActionFeed.read_actions.answer_next(:canceled)
+  expect load() fails LoadError { path: "actions.csv", problem: :canceled }
+}
