@@ -24,3 +24,20 @@ SPEC.md leaves these open. Each says what the package does for now.
 5. The order in which a day's splits and dividends are listed makes no difference.
 6. I never get a band from a close that should have been adjusted and wasn't. If the feed can't be
    read in full there are no bands, and an instrument that can't have a band says why.
+
+## Other rules
+- A price or a reference that's exactly at a threshold belongs to the step or tier that starts there.
+- Tick steps and tiers have to start at 0 and rise, and a step has to start at a multiple of its own
+  tick. A table that doesn't is refused when it's built.
+- 0 isn't a tick, so a band of 100% or more starts at the first tick above it.
+- A price on either edge is inside the band. `Band.contains` doesn't ask whether it's on a tick.
+- `Band.reference` is rounded down to 8 places for display. The edges never use that rounding.
+- Several splits on one day multiply, and several dividends add up. Ratios aren't reduced, so the
+  product of a day's old shares, and of its new shares, each has to fit in an Int.
+- `rules.band` applies every action that it's given. Only a `Day` refuses a repeated one.
+- A close that's listed twice with the same price counts once.
+- Symbols are compared exactly, including case, after the spaces around a CSV cell are dropped. An
+  action whose symbol matches no close shows up in the outcomes as `no_close`.
+- Each CSV file needs its whole header, even on a day with no actions, so an empty file fails.
+- A row that can't be understood fails the whole load, with its line number. That includes an unknown
+  action, a price that would need rounding, and a row that has both a ratio and an amount.

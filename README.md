@@ -1,4 +1,100 @@
 # price_bands
 
-A Stet package that derives static price bands from a reference price that's adjusted for splits and
-dividends.
+A Stet package that sets static price bands, so that orders far from yesterday's close can be held
+for review. It adjusts each close exactly for the day's splits and dividends, applies the percentage
+for its price tier, and rounds each edge inward onto the tick grid that applies at that edge.
+
+    reference = (close - dividends) × old shares / new shares
+    lower     = the first tick at or above reference × (100% - percent)
+    upper     = the last tick at or below reference × (100% + percent)
+
+## Using it
+Add this folder to your program with `stet add DIR market/price_bands`. To let it read the CSV files
+in a folder that you hand it, put `may use files.read` below its entry in package.stet, and
+`may read data` in your program's limits.
+
+```stet
+import grants
+import market/price_bands { ActionFeed, CsvFolder, Day, PriceFile, Rules, TickGrid, TickStep, Tier, Tiers }
+
+fn load_day() -> Day {
+  // Each step and each tier applies from its own price up to the next one's.
+  rules = Rules {
+    ticks: TickGrid.new([TickStep { from: 0, tick: 0.01 }, TickStep { from: 100, tick: 0.05 }]),
+    tiers: Tiers.new([Tier { from: 0, percent: 20 }, Tier { from: 3, percent: 10 }]),
+  }
+
+  price_bands.load(rules, "closes.csv", "actions.csv")
+}
+
+fn main() {
+  day = with PriceFile, ActionFeed = CsvFolder { folder: grants.readable("data") } { load_day() }
+  band = day.band("ACME")  // This fails with a Refusal if ACME has no band.
+  Console.print("{band.lower} to {band.upper}")  // 88.47000000 to 108.10000000
+  if not band.contains(148.30) { Console.print("held for review") }
+}
+```
+
+data/closes.csv has the last closes, and data/actions.csv the actions that take effect today:
+
+    symbol,close
+    ACME,148.30
+
+    symbol,action,new_shares,old_shares,amount
+    ACME,split,3,2,
+    ACME,dividend,,,0.85
+
+Every row is applied, and other columns are ignored, so leave out other days' actions. A dividend is
+per share before the day's splits. A 5% stock dividend is a split of 21 for 20. Prices have up to 8
+decimal places and go up to about 92 billion, and percentages have up to 4 places.
+
+If either file can't be read in full, `load` fails with a `LoadError` that names it. Otherwise
+`day.outcomes` has each symbol's band, or else its `Refusal`:
+
+| Refusal | When |
+|-|-|
+| `no_close` | The symbol has no close, or a blank one. |
+| `conflicting_closes` | It's listed with different closes. |
+| `repeated_action` | The same action is listed twice for it. |
+| `no_value_left` | Its close, less its dividends, isn't above 0. |
+| `no_tick_in_band` | No tick is inside the unrounded band. |
+| `too_large` | The upper edge is past the largest price, or the exact fraction doesn't fit. |
+
+For another source, provide the ports `PriceFile` and `ActionFeed` yourself. If you already have the
+data, call `Day.new(rules, closes, actions)`, or `rules.band(close, actions)` for one instrument.
+`rules.ticks` has `has`, `round_up` and `round_down` for your own prices. None of those needs a
+grant. demo/main.stet is a longer example, with an order check.
+
+## Testing your order checks
+A test in a .tests file that says `with price_bands` gets a fake price file and a fake action feed,
+both empty at first.
+
+```stet
+test "an order at the old close is held after a split" with price_bands {
+  PriceFile.set_close("ACME", 100)
+  ActionFeed.add_split("ACME", new_shares: 2, old_shares: 1)
+  ActionFeed.add_dividend("ACME", 4)
+  band = load_day().band("ACME")
+  expect band.contains(48) and not band.contains(100)
+}
+
+test "there are no bands while the feed is missing" with price_bands {
+  ActionFeed.read_actions.answer_next(:failed(:missing))
+  expect load_day() fails price_bands.LoadError { problem: :missing, .. }
+}
+```
+
+## What's proved
+For every tick grid, table of tiers, close and list of actions:
+- Both edges are on the tick grid that applies at their own prices.
+- Both edges are inside the unrounded band, which comes from the exact adjusted reference and its
+  tier's percentage, and no tick in the unrounded band is left out.
+- The lower edge is above 0, and never exceeds the upper edge.
+- Reordering the actions, for one instrument or in the whole feed, changes no band and no refusal.
+- `rules.band` gives a band unless one of the table's last three refusals really applies.
+- `load` gives a day only if both sources answered, and every symbol in them has an outcome. A band
+  comes from a close that all of the symbol's rows agree on, and from all of its actions.
+- The calculation can't overflow or panic.
+
+Only tested: reading the CSV files, when the table's first three refusals are given, `Day.band`,
+`Band.contains`, the messages and the fakes.
