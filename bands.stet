@@ -10,6 +10,8 @@ import ./tiers { Tiers }
 // 100%, in a Percent's units.
 const whole = 1_000_000
 
+claim Percent.units(whole) == 100
+
 pub data Rules { ticks: TickGrid, tiers: Tiers }
 
 // `reference` is rounded down to a Price for display. The edges come from its exact value.
