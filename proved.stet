@@ -33,7 +33,6 @@ pub proof fn feed_order_is_ignored(
     Day.new(rules, closes, a).outcomes.get(symbol) == Day.new(rules, closes, b).outcomes.get(symbol)
   }
 
-  permutation_filter(a, b, row => row.symbol == symbol)
   row_order_is_ignored(rules, own_closes, own_a, own_b)
 }
 
@@ -47,7 +46,6 @@ proof fn row_order_is_ignored(
 
   claim judge(rules, closes, a) == judge(rules, closes, b)
 
-  permutation_map(a, b, row => row.action)
   permutation_distinct(a.map(row => row.action), b.map(row => row.action), action => action)
   first = closes.first() else return
   close = first.price else return
