@@ -79,5 +79,10 @@ pub fn judge(rules: Rules, closes: [Close], rows: [CorporateAction]) -> Outcome 
 }
 
 pub fn outcome(rules: Rules, close: Price, actions: [Action]) -> Outcome {
+  claim match result {
+    :banded(band) => rules.band(close, actions) returns same and same == band
+    :refused(refusal) => rules.band(close, actions) fails other and other == refusal
+  }
+
   :banded(rules.band(close, actions) catch refusal { return :refused(refusal) })
 }

@@ -8,7 +8,7 @@ import price_bands {
 
 const instruments = 200_000
 
-fn cents(count: Int) -> Price { Price.units(count * 1_000_000) }
+fn cents(count: Size) -> Price { Price.units(count * 1_000_000) }
 
 fn main() -> u8 {
   var closes = "symbol,close\n", actions = "symbol,action,new_shares,old_shares,amount\n"
