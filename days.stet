@@ -68,6 +68,25 @@ pub fn judge(rules: Rules, closes: [Close], rows: [CorporateAction]) -> Outcome 
     }
   }
 
+  // Each refusal of the rows is given just when it applies, and the first that applies wins.
+  spec is_unpriced = every row in closes { row.price is none }
+  spec is_disputed = any a in closes {
+    any b in closes { a.price != b.price }
+  }
+
+  spec has_repeat = any i, row in rows {
+    any j in 0..i { rows[j].action == row.action }
+  }
+
+  claim (result is :refused(:no_close)) == is_unpriced
+  claim (result is :refused(:conflicting_closes)) == is_disputed
+  claim (result is :refused(:repeated_action)) == (has_repeat and not (is_unpriced or is_disputed))
+
+  // Otherwise it gets what `rules.band` gives, however many rows it has.
+  claim if not (is_unpriced or is_disputed or has_repeat) {
+    closes[0].price is some(close) and result == outcome(rules, close, rows.map(row => row.action))
+  }
+
   first = closes.first() else return :refused(:no_close)
   if closes.any(other => other.price != first.price) { return :refused(:conflicting_closes) }
   close = first.price else return :refused(:no_close)

@@ -52,12 +52,37 @@ test "an action that's listed twice is never applied twice" {
   expect day.band("ACME") fails :repeated_action
 }
 
+test "an instrument gets its band however many rows it has" {
+  count = each(3, 4, 5, 100)
+  day = Day.new(
+    sample_rules(),
+    List.filled(count, close("ACME", 10_000)),
+    List.filled_by(count, i => action("ACME", :dividend(Price(i + 1)))),
+  )
+
+  expect day.band("ACME").reference == Price(10_000 - count * (count + 1) / 2)
+}
+
+test "a close that disagrees is found wherever it's listed" {
+  var closes = List.filled(4, close("ACME", 5))
+  closes[each(0..4)].price = each(some(Price(5.00000001)), none)
+  expect Day.new(sample_rules(), closes, []).band("ACME") fails :conflicting_closes
+}
+
+test "symbols are compared exactly" {
+  other = each("acme", "ACME ", "ACME.B", "")
+  day = Day.new(sample_rules(), [close("ACME", 100)], [action(other, split(2, 1))])
+  expect day.outcomes[other] == :refused(:no_close)
+  expect day.band("ACME").reference == 100
+  expect day.band(other) fails :no_close
+}
+
 // With so few values, rows often share a symbol or repeat each other.
 type Symbol = acme | bolt | calm
 type Few = Int where 1 <= it <= 3
 type Row = closed(Symbol, Few?) | divided(Symbol, Few, Few) | paid(Symbol, Few)
 
-test "shuffling both files changes no outcome" (rows: List<Row>, seed: Int) {
+fn files_of(rows: [Row]) -> (List<Close>, List<CorporateAction>) {
   var closes = List<Close>(), actions = List<CorporateAction>()
   for row in rows {
     match row {
@@ -67,6 +92,37 @@ test "shuffling both files changes no outcome" (rows: List<Row>, seed: Int) {
     }
   }
 
+  (closes, actions)
+}
+
+// README.md's table of refusals, read from the top. It's none for a symbol that isn't listed.
+fn model_outcome(symbol: Str, closes: [Close], rows: [CorporateAction]) -> Outcome? {
+  prices = closes.filter(row => row.symbol == symbol).map(row => row.price)
+  actions = rows.filter(row => row.symbol == symbol).map(row => row.action)
+  if prices.is_empty() and actions.is_empty() { return none }
+  price = prices.filter_map(listed => listed).last() else return :refused(:no_close)
+  if prices.any(other => other != price) { return :refused(:conflicting_closes) }
+  if actions.any(a => actions.count(b => a == b) > 1) { return :refused(:repeated_action) }
+  rules = sample_rules()
+  :banded(rules.band(price, actions) catch refusal { return :refused(refusal) })
+}
+
+test "a day agrees with a plain model" (rows: List<Row>) {
+  (closes, actions) = files_of(rows)
+  day = Day.new(sample_rules(), closes, actions)
+  for symbol in Symbol.all {
+    expect day.outcomes.get(symbol.name) == model_outcome(symbol.name, closes, actions)
+  }
+
+  // The symbols come in the order that they were first listed, with the closes first.
+  var symbols = List<Text>()
+  for row in closes { symbols.push_unique(row.symbol) }
+  for row in actions { symbols.push_unique(row.symbol) }
+  expect day.outcomes.keys() == symbols
+}
+
+test "shuffling both files changes no outcome" (rows: List<Row>, seed: Int) {
+  var (closes, actions) = files_of(rows)
   listed = Day.new(sample_rules(), closes, actions)
   var rng = random.new(seed)
   rng.shuffle(edit closes)
