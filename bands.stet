@@ -24,7 +24,11 @@ pub type Band {
   claim 0 < @lower <= @upper
 
 // Whether an order at `price` can go ahead without review. Both edges are inside the band.
-pub fn Band.contains(self, price: Price) -> Bool { @lower <= price <= @upper }
+pub fn Band.contains(self, price: Price) -> Bool {
+  claim result == (@lower.units <= price.units <= @upper.units)
+
+  @lower <= price <= @upper
+}
 
 // Returns the band for an instrument that closed at `close` and has `actions` today.
 pub fn Rules.band(self, close: Price, actions: [Action]) -> Band fails Refusal {

@@ -14,6 +14,10 @@ test "a band contains its edges, and nothing beyond them" {
   expect not band.contains(each(44.99999999, 55.00000001))
 }
 
+test "a band contains a price between its edges, even one that's off the grid" {
+  expect sample_rules().band(50, []).contains(each(45.00000001, 50.005, 54.99999999))
+}
+
 test "each edge uses the grid at its own price, and not the reference's" {
   expect sample_rules().band(99.13, []).edges() == (89.22, 109.00)  // 89.217 to 109.043
   expect sample_rules().band(1.111, []).edges() == (0.8888, 1.33)   // 0.8888 to 1.3332

@@ -53,6 +53,12 @@ pub fn Day.new(rules: Rules, closes: [Close], actions: [CorporateAction]) -> Day
 
 // Fails with `no_close` for a symbol that wasn't listed at all.
 pub fn Day.band(self, symbol: Str) -> Band fails Refusal {
+  claim match @outcomes.get(symbol) {
+    some(:banded(band)) => succeeds and result == band
+    some(:refused(refusal)) => fails other and other == refusal
+    none => fails :no_close
+  }
+
   match @outcomes.get(symbol) else fail :no_close {
     :banded(band) => band
     :refused(refusal) => fail refusal
