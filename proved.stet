@@ -1,9 +1,10 @@
-// The laws that compare two calls. This file is only here for its proofs.
+// The laws that span several calls. This file is only here for its proofs.
 
-import ./bands { Rules }
+import ./bands { Band, Rules }
 import ./days { Close, CorporateAction, Day, judge, outcome }
 import ./prices { Price }
 import ./references { Action }
+import ./tiers { Tier }
 
 // However the actions are listed, an instrument gets the same band or the same refusal.
 pub proof fn order_is_ignored(rules: Rules, close: Price, a: [Action], b: [Action]) {
@@ -50,4 +51,91 @@ proof fn row_order_is_ignored(
   first = closes.first() else return
   close = first.price else return
   order_is_ignored(rules, close, a.map(row => row.action), b.map(row => row.action))
+}
+
+// The calls that an order check makes, from the day's rows to its answer. Returns none if the
+// symbol has no band.
+pub fn goes_ahead(
+  rules: Rules,
+  closes: [Close],
+  feed: [CorporateAction],
+  symbol: Text,
+  price: Price,
+) -> Bool? {
+  spec own_closes = closes.filter(row => row.symbol == symbol)
+  spec own_rows = feed.filter(row => row.symbol == symbol)
+  spec actions = own_rows.map(row => row.action)
+
+  // This only rules out a call that runs out of memory.
+  spec fits = judge(rules, own_closes, own_rows) returns _
+
+  // A symbol has a band unless its own rows are refused, and `judge` claims when that is.
+  claim if fits {
+    (result is none) == (judge(rules, own_closes, own_rows) is :refused(_))
+  }
+
+  // An order never goes ahead if it's far from any close that its symbol is listed with.
+  claim if fits and result == true {
+    own_closes.size > 0 and every row in own_closes {
+      row.price is some(close) and is_near(rules, close, actions, price)
+    }
+  }
+
+  // A band never holds an order that's on a tick and near the close.
+  claim if fits and result == false and rules.ticks.is_tick(price.units) {
+    every row in own_closes {
+      row.price is some(close) and not is_near(rules, close, actions, price)
+    }
+  }
+
+  band = Day.new(rules, closes, feed).band(symbol) catch _ { return none }
+  spec close = own_closes[0].price else 0
+  proof {
+    if fits { band_has_the_near_ticks(rules, close, actions, band, price) }
+  }
+
+  band.contains(price)
+}
+
+// Whether `price` is within its tier's percentage of the adjusted close, `value / shares` units.
+// It's worded apart from the definitions in bands.stet, so that a slip in those fails a proof.
+spec fn is_near(rules: Rules, close: Price, actions: [Action], price: Price) -> Bool {
+  value = (close.units - references.total_dividends(actions)) * references.shares_before(actions)
+  shares = references.shares_after(actions)
+  distance = max(price.units * shares - value, value - price.units * shares)
+  any tier in rules.tiers.rows {
+    is_highest_reached(tier, rules.tiers.rows, value, shares)
+      and distance * 100 * 10_000 <= value * tier.percent.units
+  }
+}
+
+spec fn is_highest_reached(tier: Tier, tiers: [Tier], value: Int, shares: Int) -> Bool {
+  tier.from.units * shares <= value
+    and every other in tiers { other.from <= tier.from or value < other.from.units * shares }
+}
+
+proof fn band_has_the_near_ticks(
+  rules: Rules,
+  close: Price,
+  actions: [Action],
+  band: Band,
+  price: Price,
+) {
+  require rules.band(close, actions) returns same and same == band
+
+  claim if band.lower <= price <= band.upper { is_near(rules, close, actions, price) }
+  claim if rules.ticks.is_tick(price.units) and is_near(rules, close, actions, price) {
+    band.lower <= price <= band.upper
+  }
+
+  value = (close.units - references.total_dividends(actions)) * references.shares_before(actions)
+  shares = references.shares_after(actions)
+  tiers = rules.tiers.rows
+  at = tiers.find_last_where(tier => tier.from.units * shares <= value) else return
+  prove is_highest_reached(tiers[at], tiers, value, shares)
+  prove every tier in tiers {
+    if is_highest_reached(tier, tiers, value, shares) { tier == tiers[at] }
+  }
+
+  prove band.percent == tiers[at].percent
 }
