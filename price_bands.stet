@@ -115,6 +115,13 @@ pub data CsvFolder { folder: grants.Readable }
 
 pub CsvFolder is PriceFile {
   fn read_closes(self, path: Str) -> PriceFile.read_closes uses files.read {
+    // Rows only come from the whole text of the file that was named.
+    claim if result is :ok(rows) {
+      any grants.Readable.read_text(_, name, _) returned whole {
+        name == path and csv_formats.parse_closes(whole) returns parsed and parsed == rows
+      }
+    }
+
     text = @read_text(path) catch problem { return :failed(problem) }
     :ok(csv_formats.parse_closes(text) catch e { return :failed(:invalid(e.line, e.reason)) })
   }
@@ -122,6 +129,13 @@ pub CsvFolder is PriceFile {
 
 pub CsvFolder is ActionFeed {
   fn read_actions(self, path: Str) -> ActionFeed.read_actions uses files.read {
+    // A read that fails in any way is never taken for a day without actions.
+    claim if result is :ok(rows) {
+      any grants.Readable.read_text(_, name, _) returned whole {
+        name == path and csv_formats.parse_actions(whole) returns parsed and parsed == rows
+      }
+    }
+
     text = @read_text(path) catch problem { return :failed(problem) }
     :ok(csv_formats.parse_actions(text) catch e { return :failed(:invalid(e.line, e.reason)) })
   }

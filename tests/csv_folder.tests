@@ -1,7 +1,8 @@
 import grants
-import price_bands { ActionFeed, CsvFolder, Day, LoadError, PriceFile }
+import price_bands { ActionFeed, CsvFolder, Day, LoadError, PriceFile, ReadProblem }
 import sim
 import system { FakeDisk }
+import tasks
 import ../samples { sample_rules }
 
 fn disk_with_files() -> FakeDisk {
@@ -44,6 +45,37 @@ test "a failure says which file, and what's wrong with it" {
 test "a price file that's missing or wrong fails the load too" {
   expect load(closes_path: "absent.csv") fails LoadError { path: "absent.csv", problem: :missing }
   expect load(closes_path: "actions.csv") fails LoadError { problem: :invalid(1, _), .. }
+}
+
+// Makes the disk's next read go wrong, in each way in turn, and returns what `load` should report.
+fn spoil_next_read() -> ReadProblem {
+  (answer, problem): (Fs.read, ReadProblem) = each(
+    (:canceled, :canceled),
+    (:timed_out, :unreadable("it's busy")),
+    (:malformed, :unreadable("it's busy")),
+    (:failed(:missing), :missing),
+    (:failed(:denied), :unreadable("access is denied")),
+    (:failed(:changed), :unreadable("it has changed since it was read")),
+    (:failed(:other), :unreadable("the system reported an error")),
+  )
+
+  Fs.read.answer_next(answer)
+  problem
+}
+
+test "a feed that wasn't read is never taken for a day without actions" {
+  Fs.read.answer_next(:ok("symbol,close\nACME,100\n".bytes))
+  expected = spoil_next_read()
+  expect load() fails LoadError { path: "actions.csv", problem: expected }
+}
+
+test "a price file that wasn't read is never taken for an empty one" {
+  expected = spoil_next_read()
+  expect load() fails LoadError { path: "closes.csv", problem: expected }
+}
+
+test "a load that's out of time gives no bands" {
+  expect tasks.limit_waits(0ms, () => load()) fails LoadError { problem: :canceled, .. }
 }
 
 test "a path can't leave the folder" {
