@@ -81,9 +81,23 @@ pub fn load(rules: Rules, closes_path: Str, actions_path: Str) -> Day fails Load
     }
   }
 
+  // It only fails if a source was asked and gave no rows, and then it names that source's path.
+  claim if fails error {
+    (error.path == closes_path and gave_no_closes(closes_path))
+      or (error.path == actions_path and gave_no_actions(actions_path))
+  }
+
   closes = load_closes(closes_path)
   actions = load_actions(actions_path)
   Day.new(rules, closes, actions)
+}
+
+spec fn gave_no_closes(path: Str) -> Bool {
+  PriceFile.read_closes(path) called and not PriceFile.read_closes returned :ok(_)
+}
+
+spec fn gave_no_actions(path: Str) -> Bool {
+  ActionFeed.read_actions(path) called and not ActionFeed.read_actions returned :ok(_)
 }
 
 fn load_closes(path: Str) -> List<Close> {

@@ -42,3 +42,34 @@ test "a read that was cut off says so" {
   ActionFeed.read_actions.answer_next(:canceled)
   expect load() fails LoadError { path: "actions.csv", problem: :canceled }
 }
+
+fn failure_message() -> Text {
+  _ = load() catch LoadError(e) { return "{e}" }
+  "loaded"
+}
+
+test "the price file's failure is passed on, with its reason" {
+  (answer, message): (PriceFile.read_closes, Text) = each(
+    (:failed(:missing), "closes.csv is missing"),
+    (:failed(:invalid(7, "bad")), "closes.csv, line 7: bad"),
+    (:timed_out, "reading closes.csv timed out"),
+    (:canceled, "reading closes.csv was canceled"),
+    (:malformed, "closes.csv can't be read: the call to its provider broke"),
+  )
+
+  PriceFile.read_closes.answer_next(answer)
+  expect failure_message() == message
+}
+
+test "the action feed's failure is passed on, with its reason" {
+  (answer, message): (ActionFeed.read_actions, Text) = each(
+    (:failed(:missing), "actions.csv is missing"),
+    (:failed(:invalid(7, "bad")), "actions.csv, line 7: bad"),
+    (:timed_out, "reading actions.csv timed out"),
+    (:canceled, "reading actions.csv was canceled"),
+    (:malformed, "actions.csv can't be read: the call to its provider broke"),
+  )
+
+  ActionFeed.read_actions.answer_next(answer)
+  expect failure_message() == message
+}
