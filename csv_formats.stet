@@ -26,16 +26,33 @@ data ActionRow {
 ActionRow is csv.Csv
 
 pub fn parse_closes(text: Str) -> List<Close> fails BadLine {
+  claim if succeeds { result.size == row_count(text) }
+
   parse_rows<CloseRow>(text).map(((_, row)) => Close { symbol: row.symbol, price: row.close })
 }
 
 pub fn parse_actions(text: Str) -> List<CorporateAction> fails BadLine {
+  // No row is skipped, and a repeated one isn't merged, since a Day has to see it to refuse it.
+  claim if succeeds { result.size == row_count(text) }
+
   parse_rows<ActionRow>(text)
     .map(((line, row)) => CorporateAction { symbol: row.symbol, action: row.to_action(line) })
 }
 
 // A cell that the action has no use for is refused, since it may be a second action.
 fn ActionRow.to_action(self, line: Int) -> Action fails BadLine {
+  // The action holds just what the row's cells do, and no cell is ignored.
+  claim if succeeds {
+    match result {
+      :split(split) => @action is :split
+        and @amount is none
+        and @new_shares == split.new_shares
+        and @old_shares == split.old_shares
+      :dividend(amount) =>
+        @action is :dividend and @amount == amount and @new_shares is none and @old_shares is none
+    }
+  }
+
   match (@action, @new_shares, @old_shares, @amount) {
     (:split, some(new_shares), some(old_shares), none) => :split(Split { new_shares, old_shares })
     (:dividend, none, none, some(amount)) => :dividend(amount)
@@ -52,6 +69,8 @@ fn ActionRow.to_action(self, line: Int) -> Action fails BadLine {
 
 // Returns each row with its line number.
 fn parse_rows<Row: csv.Csv + Owned>(text: Str) -> List<(Int, Row)> fails BadLine {
+  claim if succeeds { result.size == row_count(text) }
+
   var rows = List<(Int, Row)>()
   {
     var reader = csv.named_reader(text, ',')
@@ -64,6 +83,9 @@ fn parse_rows<Row: csv.Csv + Owned>(text: Str) -> List<(Int, Row)> fails BadLine
     }
 
     while reader.next() {
+      invariant reader.separator_byte() == ',' and not reader.is_exact()
+      invariant rows.size + csv.table_of(reader.remaining(), ',').size == row_count(text)
+
       rows.push((reader.line, reader.decode<Row>(csv.RecordOptions { trim_cells: true })))
     }
   } catch e {
@@ -81,3 +103,6 @@ fn describe(error: csv.RecordError) -> Text {
   hint = if error.hint.is_empty() { "" } else { " ({error.hint})" }
   "{error.column}: {error.message}{hint}"
 }
+
+// The number of rows below the header, as the CSV library defines them. A blank line isn't one.
+spec fn row_count(text: Str) -> Int { csv.table_of(csv.without_bom(text, true), ',').size - 1 }

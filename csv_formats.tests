@@ -15,6 +15,47 @@ test "splits and dividends are read" {
   ]
 }
 
+test "actions are read by column name too" {
+  text = "old_shares,note,amount,symbol,new_shares,action\n2,\"a, b\",,ACME,3,split\n"
+  expect parse_actions(text) == [CorporateAction { symbol: "ACME", action: split(3, 2) }]
+}
+
+test "a symbol keeps its spelling, apart from the spaces around it" {
+  symbol = each("acme", "Brk.B", "BRK B", "007", "#A", "ÅF")
+  expect parse_closes("symbol,close\n {symbol}\t,1\n") == [Close { symbol, price: 1 }]
+  expect parse_actions("{header} {symbol}\t,split,2,1,\n")
+    == [CorporateAction { symbol, action: split(2, 1) }]
+}
+
+test "a row that's repeated is read each time" {
+  expect parse_closes("symbol,close\nACME,1\nACME,1\n").size == 2
+  expect parse_actions("{header}ACME,split,2,1,\nACME,split,2,1,\n").size == 2
+}
+
+test "the last row needs no line break, but it needs all of its cells" {
+  row = "BOLT,split,21,20,"
+  expect parse_actions("{header}{row}")
+    == [CorporateAction { symbol: "BOLT", action: split(21, 20) }]
+  expect parse_actions("{header}{row[..each(1..row.size)]}") fails BadLine { line: 2, .. }
+}
+
+test "each column is needed, even if there are no rows" {
+  column = each("symbol", "action", "new_shares", "old_shares", "amount")
+  expect parse_actions(header.replace(column, "other")) fails BadLine {
+    line: 1,
+    reason: "there's no column called {column}",
+  }
+}
+
+test "a column that's there twice fails the file" {
+  expect parse_closes("symbol,close,{each("close", " close")}\nACME,1,2\n") fails BadLine { .. }
+}
+
+test "a line number counts blank lines, and line breaks inside quotes" {
+  row = each("BOLT,split,2,,", "BOLT,dividend,,,", "BOLT,split,0,1,", "BOLT,split")
+  expect parse_actions("{header}\n\"A\nB\",split,2,1,\n{row}\n") fails BadLine { line: 5, .. }
+}
+
 test "a day with no actions still has its header" {
   expect parse_actions(header) == []
   expect parse_actions(each("", "\n", "symbol,action\n", "symbol,close\n")) fails BadLine {
@@ -41,6 +82,13 @@ test "an action that isn't understood in full fails the file" {
     "BOLT,dividend,,,",
     "BOLT,dividend,,,-0.50",
     "BOLT,dividend,2,1,0.50",
+    "BOLT,dividend,2,,0.50",
+    "BOLT,dividend,,1,0.50",
+    "BOLT,dividend,2,1,",
+    "BOLT,dividend,,,0.000000001",
+    "BOLT,split,,1,",
+    "BOLT,split,,,0.50",
+    "BOLT,,2,1,",
     ",dividend,,,0.50",
     "BOLT,split,2",
     "\"BOLT,split,2,1,",
