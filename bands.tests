@@ -57,6 +57,21 @@ test "a band that reaches past the largest price is refused" {
   expect sample_rules().band(1_000_000, [split(1, each(1 << 20, 1 << 62))]) fails :too_large
 }
 
+test "a band may end at the largest price, and not a unit past it" {
+  rules = rules_of([(0, 0.00000001)], [(0, 100)])
+  half = Int.max_value() / 2
+  expect rules.band(Price.units(Int.max_value()), [split(2, 1)]).upper.units == Int.max_value()
+  expect rules.band(Price.units(half + 1), []) fails :too_large
+}
+
+test "a fraction is only too large once it needs more than 128 bits" {
+  // The limit is on the close in units, times the old shares, times 110% in millionths.
+  unreduced = [split(1 << 62, 1 << 62)]
+  rules = rules_of([(0, 0.01)], [(0, 10)])
+  expect rules.band(670_790.69358943, unreduced).edges() == (603_711.63, 737_869.76)
+  expect rules.band(670_790.69358944, unreduced) fails :too_large
+}
+
 // The model counts in cents, and finds the edges by trying every price.
 type Cents = Int where 1 <= it <= 300
 type Small = Int where 1 <= it <= 7
