@@ -136,6 +136,12 @@ pub CsvFolder is PriceFile {
       }
     }
 
+    // It only fails if the read does, or the text is refused.
+    claim grants.Readable.read_text(name: path) called
+    claim every grants.Readable.read_text returned whole {
+      result is :ok(_) or csv_formats.parse_closes(whole) fails _
+    }
+
     text = @read_text(path) catch problem { return :failed(problem) }
     :ok(csv_formats.parse_closes(text) catch e { return :failed(:invalid(e.line, e.reason)) })
   }
@@ -148,6 +154,12 @@ pub CsvFolder is ActionFeed {
       any grants.Readable.read_text(_, name, _) returned whole {
         name == path and csv_formats.parse_actions(whole) returns parsed and parsed == rows
       }
+    }
+
+    // It only fails if the read does, or the text is refused.
+    claim grants.Readable.read_text(name: path) called
+    claim every grants.Readable.read_text returned whole {
+      result is :ok(_) or csv_formats.parse_actions(whole) fails _
     }
 
     text = @read_text(path) catch problem { return :failed(problem) }

@@ -33,6 +33,13 @@ test "a day is loaded from a folder" {
   expect band.lower == 45 and band.upper == 55
 }
 
+test "a feed with only its header is a day without actions, and an empty one isn't" {
+  Fs.write_file("data/quiet.csv", "symbol,action,new_shares,old_shares,amount\n")
+  Fs.write_file("data/empty.csv", "")
+  expect load("quiet.csv").band("ACME").reference == 100
+  expect message("empty.csv") == "empty.csv, line 1: there's no column called symbol"
+}
+
 test "a failure says which file, and what's wrong with it" {
   Fs.write_file("data/bad.csv", "symbol,action,new_shares,old_shares,amount\nACME,split,0,1,\n")
   Fs.write_file("data/binary.csv", [0xff])
