@@ -27,6 +27,18 @@ pub fn TickGrid.new(steps: [TickStep]) -> TickGrid fails GridError {
   claim succeeds == are_valid(steps)
   claim if succeeds { result.steps == steps }
 
+  // A refusal points at the first step that's wrong, and says something true of it.
+  claim if fails error {
+    match error {
+      :not_from_zero => steps.size == 0 or steps[0].from != 0
+      :out_of_order(i) => is_reached(steps, i) and i > 0 and steps[i].from <= steps[i - 1].from
+      :zero_tick(i) => is_reached(steps, i) and steps[i].tick == 0
+      :starts_off_tick(i) => is_reached(steps, i)
+        and steps[i].tick > 0
+        and steps[i].from.units % steps[i].tick.units != 0
+    }
+  }
+
   if steps.is_empty() or steps[0].from != 0 { fail :not_from_zero }
   for i, step in steps {
     if i > 0 and step.from <= steps[i - 1].from { fail :out_of_order(i) }
@@ -90,6 +102,11 @@ spec fn are_valid(steps: [TickStep]) -> Bool {
       every j in 0..i { steps[j].from < step.from }
     })
     and every step in steps { step.tick > 0 and step.from.units % step.tick.units == 0 }
+}
+
+// There's a step at `at`, and nothing is wrong with those before it.
+spec fn is_reached(steps: [TickStep], at: Int) -> Bool {
+  0 <= at < steps.size and (at == 0 or are_valid(steps[..at]))
 }
 
 spec fn TickGrid.applies(self, at: Int, price: Int) -> Bool {

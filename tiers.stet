@@ -24,6 +24,15 @@ pub fn Tiers.new(rows: [Tier]) -> Tiers fails TierError {
   claim succeeds == are_valid(rows)
   claim if succeeds { result.rows == rows }
 
+  // A refusal points at the first tier that's wrong.
+  claim if fails error {
+    match error {
+      :not_from_zero => rows.size == 0 or rows[0].from != 0
+      :out_of_order(i) =>
+        0 < i < rows.size and are_valid(rows[..i]) and rows[i].from <= rows[i - 1].from
+    }
+  }
+
   if rows.is_empty() or rows[0].from != 0 { fail :not_from_zero }
   for i in 1..rows.size {
     if rows[i].from <= rows[i - 1].from { fail :out_of_order(i) }
