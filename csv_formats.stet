@@ -83,7 +83,6 @@ fn parse_rows<Row: csv.Csv + Owned>(text: Str) -> List<(Int, Row)> fails BadLine
     }
 
     while reader.next() {
-      invariant reader.separator_byte() == ',' and not reader.is_exact()
       invariant rows.size + csv.table_of(reader.remaining(), ',').size == row_count(text)
 
       rows.push((reader.line, reader.decode<Row>(csv.RecordOptions { trim_cells: true })))

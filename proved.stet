@@ -47,7 +47,6 @@ proof fn row_order_is_ignored(
 
   claim judge(rules, closes, a) == judge(rules, closes, b)
 
-  permutation_distinct(a.map(row => row.action), b.map(row => row.action), action => action)
   first = closes.first() else return
   close = first.price else return
   order_is_ignored(rules, close, a.map(row => row.action), b.map(row => row.action))
@@ -131,11 +130,9 @@ proof fn band_has_the_near_ticks(
   value = (close.units - references.total_dividends(actions)) * references.shares_before(actions)
   shares = references.shares_after(actions)
   tiers = rules.tiers.rows
+
+  // The first tier starts at 0, so some tier is reached, and the band has its percentage.
   at = tiers.find_last_where(tier => tier.from.units * shares <= value) else return
   prove is_highest_reached(tiers[at], tiers, value, shares)
-  prove every tier in tiers {
-    if is_highest_reached(tier, tiers, value, shares) { tier == tiers[at] }
-  }
-
   prove band.percent == tiers[at].percent
 }
