@@ -13,6 +13,11 @@ SPEC.md leaves these open. Each says what the package does for now.
 - **Is an action that's listed twice two actions, or one that was sent again?** The feed can't say,
   and a wrong guess moves the band, so the instrument is refused. List two equal dividends as their
   sum.
+- **How can a file that was cut off before it was read be told from a whole one?** The CSV formats
+  have no row count or end mark, so it mostly can't. A feed that stops after a row loses the later
+  actions, and one that stops at `0.8` of `0.85` has the wrong dividend, which is the harm in rule 6.
+  For now whoever writes the file has to deliver it whole. Requiring a last line break would only
+  catch the second case, and would refuse valid CSV. An end mark would catch both.
 
 ## Rules that must always hold
 1. Every band edge is a price that I can trade at: it's on the tick grid that applies at that price.
@@ -24,6 +29,7 @@ SPEC.md leaves these open. Each says what the package does for now.
 5. The order in which a day's splits and dividends are listed makes no difference.
 6. I never get a band from a close that should have been adjusted and wasn't. If the feed can't be
    read in full there are no bands, and an instrument that can't have a band says why.
+7. An instrument gets its band unless one of the refusals really applies to it.
 
 ## Other rules
 - A price or a reference that's exactly at a threshold belongs to the step or tier that starts there.
@@ -41,3 +47,5 @@ SPEC.md leaves these open. Each says what the package does for now.
 - Each CSV file needs its whole header, even on a day with no actions, so an empty file fails.
 - A row that can't be understood fails the whole load, with its line number. That includes an unknown
   action, a price that would need rounding, and a row that has both a ratio and an amount.
+- A file that the disk is too slow to read is reported as `unreadable`, since the system only says
+  that it's busy. A read that's canceled, or starts after its task's time is up, is `canceled`.

@@ -53,12 +53,14 @@ If either file can't be read in full, `load` fails with a `LoadError` that names
 
 | Refusal | When |
 |-|-|
-| `no_close` | The symbol has no close, or a blank one. |
-| `conflicting_closes` | It's listed with different closes. |
+| `no_close` | The symbol has no close, or only blank ones. |
+| `conflicting_closes` | It's listed with different closes, or with a close and a blank. |
 | `repeated_action` | The same action is listed twice for it. |
 | `no_value_left` | Its close, less its dividends, isn't above 0. |
 | `no_tick_in_band` | No tick is inside the unrounded band. |
 | `too_large` | The upper edge is past the largest price, or the exact fraction doesn't fit. |
+
+If one of the first four applies, the symbol gets the first that does.
 
 For another source, provide the ports `PriceFile` and `ActionFeed` yourself. If you already have the
 data, call `Day.new(rules, closes, actions)`, or `rules.band(close, actions)` for one instrument.
@@ -85,16 +87,52 @@ test "there are no bands while the feed is missing" with price_bands {
 ```
 
 ## What's proved
-For every tick grid, table of tiers, close and list of actions:
+These hold for every tick grid, table of tiers, close and list of actions, unless memory runs out.
+
+**A band**
 - Both edges are on the tick grid that applies at their own prices.
 - Both edges are inside the unrounded band, which comes from the exact adjusted reference and its
   tier's percentage, and no tick in the unrounded band is left out.
 - The lower edge is above 0, and never exceeds the upper edge.
-- Reordering the actions, for one instrument or in the whole feed, changes no band and no refusal.
-- `rules.band` gives a band unless one of the table's last three refusals really applies.
-- `load` gives a day only if both sources answered, and every symbol in them has an outcome. A band
-  comes from a close that all of the symbol's rows agree on, and from all of its actions.
-- The calculation can't overflow or panic.
+- `rules.band` gives a band unless one of the table's last three refusals really applies. A fraction
+  "doesn't fit" if the splits' old or new shares multiply to 2^63 or more, or if the upper edge's
+  numerator needs over 128 bits. At 10%, that takes a close times old shares of about 3 × 10^24.
+- A table of ticks or tiers is accepted just when it's valid, and a refusal names its first bad row.
 
-Only tested: reading the CSV files, when the table's first three refusals are given, `Day.band`,
-`Band.contains`, the messages and the fakes.
+**A day**
+- Every symbol in the closes or the actions has an outcome, which comes from all of its own rows and
+  no others.
+- Each of the table's first three refusals is given just when it's the first that applies. Any other
+  symbol gets what `rules.band` gives for its close and all of its actions.
+- Reordering the actions, for one instrument or in the whole feed, changes no band and no refusal.
+- The calculation, from building the tables to checking an order, can't overflow or panic.
+
+**An order check**
+- `day.band` gives that symbol's own band or refusal, and `no_close` for one that wasn't listed.
+- `band.contains` is true just from the lower edge to the upper one, inclusive.
+- So a price that passes is within its tier's percentage of the adjusted close, and if the symbol
+  has a band, every tick that's within that percentage passes.
+
+**Loading**
+- `load` gives a day just when both sources answer with rows, and the day is made from those rows.
+  Otherwise it names the path of a source that didn't.
+- `CsvFolder` gives rows just when the file that you named was read and its text was accepted. So a
+  read that failed or was canceled is never taken for a day without actions.
+- It gives as many rows as the file has below its header.
+
+## Where the proofs stop
+- **The sources are believed.** Nothing can show that a provider of your own returned every row, or
+  that a file is today's and was written to its end. A feed that was cut off after a row, or inside
+  that row's last cell, reads as a whole one. So write each file under another name, and then
+  rename it.
+- **The claims of Stet's own libraries are assumed,** including those for CSV and `u128`.
+
+Only tested:
+- Which CSV texts are accepted, how their cells become symbols, numbers and actions, and the line
+  number of a bad row.
+- The `problem` that a `LoadError` gives, and that a path can't leave the folder.
+- That the order of the closes makes no difference, and the order of `day.outcomes`.
+- The messages and the fakes.
+
+Checked at run time, where you make one: a `Price` or a `Percent` isn't negative, and `Shares` is at
+least 1.
