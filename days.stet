@@ -37,6 +37,10 @@ pub fn Day.new(rules: Rules, closes: [Close], actions: [CorporateAction]) -> Day
   actions_by_symbol = actions.group_by(row => row.symbol)
   var outcomes = Map<Text, Outcome>()
   for symbol, own_closes in closes_by_symbol {
+    // Without these two steps, the first claim needs a long search.
+    prove own_closes == closes.filter(row => row.symbol == symbol)
+    prove (actions_by_symbol.get(symbol) else []) == actions.filter(row => row.symbol == symbol)
+
     outcomes[symbol] = judge(rules, own_closes, actions_by_symbol.get(symbol) else [])
   }
 
@@ -45,7 +49,11 @@ pub fn Day.new(rules: Rules, closes: [Close], actions: [CorporateAction]) -> Day
     invariant every row in closes { outcomes.has(row.symbol) }
     invariant every row in actions { _rest.has(row.symbol) or outcomes.has(row.symbol) }
 
-    if not closes_by_symbol.has(symbol) { outcomes[symbol] = :refused(:no_close) }
+    if not closes_by_symbol.has(symbol) {
+      // This is what `judge` says of a symbol with no closes.
+      prove closes.filter(row => row.symbol == symbol).size == 0
+      outcomes[symbol] = :refused(:no_close)
+    }
   }
 
   Day { outcomes }
