@@ -46,6 +46,7 @@ pub fn Day.new(rules: Rules, closes: [Close], actions: [CorporateAction]) -> Day
 
   // An action with no close may be a misspelled symbol, so it's reported.
   for symbol, _ in actions_by_symbol {
+    // The closes' symbols stay in, and each action's symbol is in once it has been visited.
     invariant every row in closes { outcomes.has(row.symbol) }
     invariant every row in actions { _rest.has(row.symbol) or outcomes.has(row.symbol) }
 

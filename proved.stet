@@ -131,8 +131,10 @@ proof fn band_has_the_near_ticks(
   shares = references.shares_after(actions)
   tiers = rules.tiers.rows
 
-  // The first tier starts at 0, so some tier is reached, and the band has its percentage.
+  // The first tier starts at 0, so some tier is reached.
   at = tiers.find_last_where(tier => tier.from.units * shares <= value) else return
+
+  // That's the tier that `is_near` asks for, and the band has its percentage.
   prove is_highest_reached(tiers[at], tiers, value, shares)
   prove band.percent == tiers[at].percent
 }
