@@ -49,6 +49,15 @@ test "a failure says which file, and what's wrong with it" {
   expect message("binary.csv") == "binary.csv can't be read: it isn't UTF-8 text"
 }
 
+test "a split isn't lost to a character in its symbol that can't be seen" {
+  symbol = each("ACME\u{a0}", "\u{feff}ACME", "AC\u{200b}ME", "\"ACME\n\"")
+  Fs.write_file(
+    "data/actions.csv",
+    "symbol,action,new_shares,old_shares,amount\n{symbol},split,2,1,\n",
+  )
+  expect load() fails LoadError { path: "actions.csv", problem: :invalid(2, _) }
+}
+
 test "a price file that's missing or wrong fails the load too" {
   expect load(closes_path: "absent.csv") fails LoadError { path: "absent.csv", problem: :missing }
   expect load(closes_path: "actions.csv") fails LoadError { problem: :invalid(1, _), .. }
