@@ -1,3 +1,4 @@
+import unicode
 import ./samples { split }
 
 const header = "symbol,action,new_shares,old_shares,amount\n"
@@ -25,6 +26,47 @@ test "a symbol keeps its spelling, apart from the spaces around it" {
   expect parse_closes("symbol,close\n {symbol}\t,1\n") == [Close { symbol, price: 1 }]
   expect parse_actions("{header} {symbol}\t,split,2,1,\n")
     == [CorporateAction { symbol, action: split(2, 1) }]
+}
+
+// Returns what each file's reader makes of a quoted symbol, or none if it refuses that row.
+fn symbols_read(symbol: Str) -> (Text?, Text?) {
+  cell = "\"{symbol.replace("\"", "\"\"")}\""
+  closes = parse_closes("symbol,close\n{cell},1\n") catch BadLine { line: 2, .. } { [] }
+  actions = parse_actions("{header}{cell},split,2,1,\n") catch BadLine { line: 2, .. } { [] }
+  (closes.first()?.symbol, actions.first()?.symbol)
+}
+
+// The characters that have one of these Unicode properties.
+fn chars_with(properties: [Str]) -> List<Char> {
+  var chars = List<Char>()
+  for property in properties {
+    ranges = unicode.property_ranges(property) else panic("Unicode has this property")
+    for range in ranges.chunks(2) {
+      for code in range[0]..=range[1] { chars.push(Char.of(u32(code)) else panic("it's a Char")) }
+    }
+  }
+
+  chars
+}
+
+const unseen: [Str] = ["White_Space", "Control", "Format", "Default_Ignorable_Code_Point"]
+
+test "no character that can't be seen turns a symbol into another one" {
+  for char in chars_with(unseen) {
+    around: Text? = if char is ' ' | '\t' { "ACME" } else { none }
+    inside: Text? = if char == ' ' { "AC ME" } else { none }
+    expect symbols_read("{char}ACME") == (around, around)
+    expect symbols_read("ACME{char}") == (around, around)
+    expect symbols_read("AC{char}ME") == (inside, inside)
+  }
+}
+
+test "a symbol may have any character that can be seen" {
+  hidden = Set.of(chars_with(unseen))
+  for char in chars_with(["Letter", "Mark", "Number", "Punctuation", "Symbol"]) {
+    symbol: Text? = "{char}"
+    if not hidden.has(char) { expect symbols_read("{char}") == (symbol, symbol) }
+  }
 }
 
 test "a row that's repeated is read each time" {
