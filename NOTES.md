@@ -42,8 +42,10 @@ SPEC.md leaves these open. Each says what the package does for now.
   product of a day's old shares, and of its new shares, each has to fit in an Int.
 - `rules.band` applies every action that it's given. Only a `Day` refuses a repeated one.
 - A close that's listed twice with the same price counts once.
-- Symbols are compared exactly, including case, after the spaces around a CSV cell are dropped. An
-  action whose symbol matches no close shows up in the outcomes as `no_close`.
+- Symbols are compared exactly, including case, after the spaces and tabs around a CSV cell are
+  dropped. An action whose symbol matches no close shows up in the outcomes as `no_close`.
+- A symbol in a CSV file can only have plain spaces and characters that can be seen. A row with any
+  other, such as a no-break space, a line break or a byte-order mark, fails the load.
 - Each CSV file needs its whole header, even on a day with no actions, so an empty file fails.
 - A row that can't be understood fails the whole load, with its line number. That includes an unknown
   action, a price that would need rounding, and a row that has both a ratio and an amount.

@@ -1,6 +1,7 @@
 // Reads the CSV forms of the price file and the action feed.
 
 import csv
+import unicode
 import ./days { Close, CorporateAction }
 import ./prices { Price, Shares }
 import ./references { Action, Split }
@@ -8,7 +9,14 @@ import ./references { Action, Split }
 // One bad row fails the whole file, since skipping it could leave a close unadjusted.
 pub data BadLine { line: Int, reason: Text }
 
-type Symbol = Text where not it.is_empty(), "can't be blank"
+// A symbol with a hidden character looks right, but its action would never meet its close.
+type Symbol = FilledText where it.chars.all(is_visible), "has a hidden or unprintable character"
+type FilledText = Text where not it.is_empty(), "can't be blank"
+
+// The plain space counts, as in "BRK B".
+fn is_visible(char: Char) -> Bool {
+  unicode.is_printable(char) and not unicode.is_default_ignorable(char)
+}
 
 data CloseRow { symbol: Symbol, close: Price? }
 CloseRow is csv.Csv

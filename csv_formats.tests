@@ -95,7 +95,8 @@ test "a column that's there twice fails the file" {
 
 test "a line number counts blank lines, and line breaks inside quotes" {
   row = each("BOLT,split,2,,", "BOLT,dividend,,,", "BOLT,split,0,1,", "BOLT,split")
-  expect parse_actions("{header}\n\"A\nB\",split,2,1,\n{row}\n") fails BadLine { line: 5, .. }
+  text = "note,{header}\n\"A\nB\",ACME,split,2,1,\n,{row}\n"
+  expect parse_actions(text) fails BadLine { line: 5, .. }
 }
 
 test "a day with no actions still has its header" {

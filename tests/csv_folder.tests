@@ -55,7 +55,8 @@ test "a split isn't lost to a character in its symbol that can't be seen" {
     "data/actions.csv",
     "symbol,action,new_shares,old_shares,amount\n{symbol},split,2,1,\n",
   )
-  expect load() fails LoadError { path: "actions.csv", problem: :invalid(2, _) }
+  expect message("actions.csv")
+    == "actions.csv, line 2: symbol: has a hidden or unprintable character"
 }
 
 test "a price file that's missing or wrong fails the load too" {
