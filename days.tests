@@ -52,6 +52,21 @@ test "an action that's listed twice is never applied twice" {
   expect day.band("ACME") fails :repeated_action
 }
 
+test "a split that's listed again in other terms is never applied twice" {
+  (first, again) = each(
+    (split(2, 1), split(4, 2)),
+    (split(105, 100), split(21, 20)),
+    (split(10, 100), split(3, 30)),
+  )
+
+  day = Day.new(
+    sample_rules(),
+    [close("ACME", 100)],
+    [action("ACME", first), action("ACME", :dividend(2)), action("ACME", again)],
+  )
+  expect day.band("ACME") fails :repeated_action
+}
+
 test "an instrument gets its band however many rows it has" {
   count = each(3, 4, 5, 100)
   day = Day.new(
