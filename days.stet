@@ -90,7 +90,7 @@ pub fn judge(rules: Rules, closes: [Close], rows: [CorporateAction]) -> Outcome 
   }
 
   spec has_repeat = any i, row in rows {
-    any j in 0..i { rows[j].action == row.action }
+    any j in 0..i { references.is_same_action(rows[j].action, row.action) }
   }
 
   claim (result is :refused(:no_close)) == is_unpriced

@@ -94,7 +94,7 @@ test "symbols are compared exactly" {
 
 // With so few values, rows often share a symbol or repeat each other.
 type Symbol = acme | bolt | calm
-type Few = Int where 1 <= it <= 3
+type Few = Int where 1 <= it <= 4
 type Row = closed(Symbol, Few?) | divided(Symbol, Few, Few) | paid(Symbol, Few)
 
 fn files_of(rows: [Row]) -> (List<Close>, List<CorporateAction>) {
@@ -110,6 +110,14 @@ fn files_of(rows: [Row]) -> (List<Close>, List<CorporateAction>) {
   (closes, actions)
 }
 
+// What someone who holds 12 shares gets, in shares or in cash. Each of `Few` divides 12.
+fn payout(action: Action) -> Text {
+  match action {
+    :split(ratio) => "{12 / ratio.old_shares * ratio.new_shares} shares"
+    :dividend(amount) => "{amount * 12} in cash"
+  }
+}
+
 // README.md's table of refusals, read from the top. It's none for a symbol that isn't listed.
 fn model_outcome(symbol: Str, closes: [Close], rows: [CorporateAction]) -> Outcome? {
   prices = closes.filter(row => row.symbol == symbol).map(row => row.price)
@@ -117,7 +125,8 @@ fn model_outcome(symbol: Str, closes: [Close], rows: [CorporateAction]) -> Outco
   if prices.is_empty() and actions.is_empty() { return none }
   price = prices.filter_map(listed => listed).last() else return :refused(:no_close)
   if prices.any(other => other != price) { return :refused(:conflicting_closes) }
-  if actions.any(a => actions.count(b => a == b) > 1) { return :refused(:repeated_action) }
+  payouts = actions.map(payout)
+  if payouts.any(a => payouts.count(b => a == b) > 1) { return :refused(:repeated_action) }
   rules = sample_rules()
   :banded(rules.band(price, actions) catch refusal { return :refused(refusal) })
 }

@@ -78,6 +78,15 @@ pub spec fn shares_before(actions: [Action]) -> Int { product(actions.map(old_si
 
 pub spec fn shares_after(actions: [Action]) -> Int { product(actions.map(new_side)) }
 
+// Whether a holder gets the same from both, however they're written.
+pub spec fn is_same_action(a: Action, b: Action) -> Bool {
+  match (a, b) {
+    (:split(x), :split(y)) => x.new_shares * y.old_shares == y.new_shares * x.old_shares
+    (:dividend(x), :dividend(y)) => x == y
+    else => false
+  }
+}
+
 spec fn old_side(action: Action) -> Int {
   if action is :split(split) { split.old_shares } else { 1 }
 }
