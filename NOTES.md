@@ -38,8 +38,8 @@ SPEC.md leaves these open. Each says what the package does for now.
 - 0 isn't a tick, so a band of 100% or more starts at the first tick above it.
 - A price on either edge is inside the band. `Band.contains` doesn't ask whether it's on a tick.
 - `Band.reference` is rounded down to 8 places for display. The edges never use that rounding.
-- Several splits on one day multiply, and several dividends add up. Ratios aren't reduced, so the
-  product of a day's old shares, and of its new shares, each has to fit in an Int.
+- Several splits on one day multiply, and several dividends add up. Ratios are multiplied as they're
+  written, so the product of a day's old shares, and of its new shares, each has to fit in an Int.
 - `rules.band` applies every action that it's given. Only a `Day` refuses a repeated one.
 - A close that's listed twice with the same price counts once.
 - Symbols are compared exactly, including case, after the spaces and tabs around a CSV cell are

@@ -55,7 +55,7 @@ If either file can't be read in full, `load` fails with a `LoadError` that names
 |-|-|
 | `no_close` | The symbol has no close, or only blank ones. |
 | `conflicting_closes` | It's listed with different closes, or with a close and a blank. |
-| `repeated_action` | The same action is listed twice for it. |
+| `repeated_action` | The same action is listed twice for it. A split of 4 for 2 is the same as 2 for 1. |
 | `no_value_left` | Its close, less its dividends, isn't above 0. |
 | `no_tick_in_band` | No tick is inside the unrounded band. |
 | `too_large` | The upper edge is past the largest price, or the exact fraction doesn't fit. |

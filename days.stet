@@ -108,7 +108,7 @@ pub fn judge(rules: Rules, closes: [Close], rows: [CorporateAction]) -> Outcome 
 
   // If the feed sent a row again, applying it twice would put the band in the wrong place.
   actions = rows.map(row => row.action)
-  if Set.of(actions).size < actions.size { return :refused(:repeated_action) }
+  if references.has_repeat(actions) { return :refused(:repeated_action) }
   outcome(rules, close, actions)
 }
 

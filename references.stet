@@ -2,6 +2,7 @@
 
 import u128 { U128 }
 import ./prices { Price, Shares }
+import ./ratios
 import ./refusals { Refusal }
 
 // Holders get `new_shares` in place of every `old_shares`. A 5% stock dividend is 21 for 20.
@@ -56,6 +57,28 @@ fn multiply(factors: [Shares]) -> Shares? {
   var total: Shares = 1
   for factor in factors { total = try total.checked_mul(factor) }
   total
+}
+
+// Whether any action is there twice. 4 for 2 is the same split as 2 for 1.
+pub fn has_repeat(actions: [Action]) -> Bool {
+  claim result == any i, action in actions {
+    any j in 0..i { is_same_action(actions[j], action) }
+  }
+
+  reduced = actions.map(in_lowest_terms)
+  prove every i, a in actions {
+    every j, b in actions { (reduced[i] == reduced[j]) == is_same_action(a, b) }
+  } by {
+    lowest_terms_are_unique(a, b)
+  }
+
+  Set.of(reduced).size < reduced.size
+}
+
+fn in_lowest_terms(action: Action) -> Action {
+  :split(split) = action else return action
+  common = split.new_shares.gcd(split.old_shares)
+  :split(Split { new_shares: split.new_shares / common, old_shares: split.old_shares / common })
 }
 
 table Action.cash(self) -> Price {
@@ -131,4 +154,14 @@ proof fn factor_out(factors: [Int], at: Int) {
   claim product(factors) == product(factors.without(at)) * factors[at]
 
   if at < factors.size - 1 { factor_out(factors[..factors.size - 1], at) }
+}
+
+proof fn lowest_terms_are_unique(a: Action, b: Action) {
+  claim (in_lowest_terms(a) == in_lowest_terms(b)) == is_same_action(a, b)
+
+  :split(x) = a else return
+  :split(y) = b else return
+  if is_same_action(a, b) {
+    ratios.equal_ratios_reduce_alike(x.new_shares, x.old_shares, y.new_shares, y.old_shares)
+  }
 }
