@@ -8,8 +8,10 @@ pub proof fn equal_ratios_reduce_alike(a: Shares, b: Shares, c: Shares, d: Share
 
   claim a / a.gcd(b) == c / c.gcd(d) and b / a.gcd(b) == d / c.gcd(d)
 
+  // Both ratios' divisors are the ones that Euclid's steps find.
   euclid_is_gcd(a, b)
   euclid_is_gcd(c, d)
+
   euclid_scales(a, b, c, d)
   quotients_agree(a, a.gcd(b), c, c.gcd(d))
   quotients_agree(b, a.gcd(b), d, c.gcd(d))
@@ -57,6 +59,4 @@ proof fn quotients_agree(a: Int, b: Int, c: Int, d: Int) {
   require a >= 1, b >= 1, c >= 1, d >= 1, a % b == 0, a * d == c * b
 
   claim a / b == c / d
-
-  prove c == a / b * d
 }
