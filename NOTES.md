@@ -12,12 +12,17 @@ SPEC.md leaves these open. Each says what the package does for now.
   that's where the instrument will trade.
 - **Is an action that's listed twice two actions, or one that was sent again?** The feed can't say,
   and a wrong guess moves the band, so the instrument is refused. List two equal dividends as their
-  sum.
+  sum. Nor can the feed mark a correction, so one that's listed beside its original is applied too.
 - **How can a file that was cut off before it was read be told from a whole one?** The CSV formats
-  have no row count or end mark, so it mostly can't. A feed that stops after a row loses the later
-  actions, and one that stops at `0.8` of `0.85` has the wrong dividend, which is the harm in rule 6.
-  For now whoever writes the file has to deliver it whole. Requiring a last line break would only
-  catch the second case, and would refuse valid CSV. An end mark would catch both.
+  have no row count or end mark, so it often can't. A feed that stops after a row loses the later
+  actions, and a file that stops inside its last cell has the wrong number: a close of `14` for
+  `148.30`, or a dividend of `0.8` for `0.85`. That's the harm in rule 6. For now whoever writes a
+  file has to deliver it whole. Requiring a last line break would catch every cut but one between
+  rows, and would refuse some valid CSV. An end mark would catch them all.
+- **Should an action whose symbol has no close stop the whole day?** It doesn't, since a feed may
+  cover instruments that the price file doesn't. That symbol just gets `no_close`. But if it's a
+  misspelling, such as `acme` or `BRK-B` for `BRK.B`, the real instrument gets an unadjusted band,
+  which is also the harm in rule 6. For now the caller has to look for `no_close` in the outcomes.
 
 ## Rules that must always hold
 1. Every band edge is a price that I can trade at: it's on the tick grid that applies at that price.
@@ -28,7 +33,8 @@ SPEC.md leaves these open. Each says what the package does for now.
    band is inside the rounded one.
 5. The order in which a day's splits and dividends are listed makes no difference.
 6. I never get a band from a close that should have been adjusted and wasn't. If the feed can't be
-   read in full there are no bands, and an instrument that can't have a band says why.
+   read in full there are no bands, and an instrument that can't have a band says why. The last two
+   open questions are about faults in a source that this can't see yet.
 7. An instrument gets its band unless one of the refusals really applies to it.
 
 ## Other rules

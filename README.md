@@ -122,9 +122,12 @@ These hold for every tick grid, table of tiers, close and list of actions, unles
 
 ## Where the proofs stop
 - **The sources are believed.** Nothing can show that a provider of your own returned every row, or
-  that a file is today's and was written to its end. A feed that was cut off after a row, or inside
-  that row's last cell, reads as a whole one. So write each file under another name, and then
+  that a file is today's and was written to its end. Either file reads as a whole one if it was cut
+  off after a row, or inside that row's last cell. So write each file under another name, and then
   rename it.
+- **An action only adjusts the close with exactly its symbol.** If the feed says `acme` and the price
+  file says `ACME`, then `ACME` gets an unadjusted band, and `acme` gets `no_close`. So have someone
+  look at each `no_close` in `day.outcomes` before trading starts.
 - **The claims of Stet's own libraries are assumed,** including those for CSV and `u128`.
 
 Only tested:
