@@ -3,16 +3,6 @@
 ## Open questions
 SPEC.md leaves these open. Each says what the package does for now.
 
-- **Is a dividend on the day of a split paid on the old shares or the new ones?** On the old ones,
-  which are the shares that the close is a price for. So the dividend comes off first, and the split
-  applies to what's left. A feed that quotes it per new share has to be converted.
-- **What if no tick lies inside the unrounded band?** Then no edges can keep rules 1 to 3, so the
-  instrument gets a refusal and no band. The band is never widened to reach a tick.
-- **Does the old close or the adjusted reference choose the tier?** The adjusted reference, since
-  that's where the instrument will trade.
-- **Is an action that's listed twice two actions, or one that was sent again?** The feed can't say,
-  and a wrong guess moves the band, so the instrument is refused. List two equal dividends as their
-  sum. Nor can the feed mark a correction, so one that's listed beside its original is applied too.
 - **How can a file that was cut off before it was read be told from a whole one?** The CSV formats
   have no row count or end mark, so it often can't. A feed that stops after a row loses the later
   actions, and a file that stops inside its last cell has the wrong number: a close of `14` for
@@ -33,11 +23,18 @@ SPEC.md leaves these open. Each says what the package does for now.
    band is inside the rounded one.
 5. The order in which a day's splits and dividends are listed makes no difference.
 6. I never get a band from a close that should have been adjusted and wasn't. If the feed can't be
-   read in full there are no bands, and an instrument that can't have a band says why. The last two
+   read in full there are no bands, and an instrument that can't have a band says why. The two
    open questions are about faults in a source that this can't see yet.
 7. An instrument gets its band unless one of the refusals really applies to it.
 
 ## Other rules
+- A dividend on the day of a split is per old share, so it comes off the close first, and the split
+  applies to what's left. A feed that quotes it per new share has to be converted.
+- An instrument with no tick inside its unrounded band is refused. A band is never widened to reach
+  a tick.
+- The adjusted reference picks the tier, and not the old close.
+- An instrument with an action that's listed twice is refused, since the feed can't say whether it
+  was sent again. List two equal dividends as their sum.
 - A price or a reference that's exactly at a threshold belongs to the step or tier that starts there.
 - Tick steps and tiers have to start at 0 and rise, and a step has to start at a multiple of its own
   tick. A table that doesn't is refused when it's built.

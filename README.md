@@ -44,8 +44,9 @@ data/closes.csv has the last closes, and data/actions.csv the actions that take 
     ACME,split,3,2,
     ACME,dividend,,,0.85
 
-Every row is applied, and other columns are ignored, so leave out other days' actions. A dividend is
-per share before the day's splits. A 5% stock dividend is a split of 21 for 20. Prices have up to 8
+Every row is applied, and other columns are ignored, so leave out other days' actions. A correction
+that's listed beside its original is applied too, so have it replace that row. A dividend is per
+share before the day's splits. A 5% stock dividend is a split of 21 for 20. Prices have up to 8
 decimal places and go up to about 92 billion, and percentages have up to 4 places.
 
 If either file can't be read in full, `load` fails with a `LoadError` that names it. Otherwise
