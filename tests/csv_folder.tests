@@ -59,6 +59,41 @@ test "a split isn't lost to a character in its symbol that can't be seen" {
     == "actions.csv, line 2: symbol: has a hidden or unprintable character"
 }
 
+const feed_header = "symbol,action,new_shares,old_shares,amount"
+const cut_off = "there's no line break at the end, so the file may have been cut off"
+
+test "a close that was cut off gives no band" {
+  Fs.write_file("data/closes.csv", "symbol,close\nACME,14")
+  Fs.write_file("data/actions.csv", "{feed_header}\n")
+  expect load() fails LoadError { path: "closes.csv", problem: :invalid(2, cut_off) }
+
+  end = each("\n", "\r\n")
+  Fs.write_file("data/closes.csv", "symbol,close{end}ACME,148.30{end}")
+  Fs.write_file("data/actions.csv", "{feed_header}{end}")
+  band = load().band("ACME")
+  expect band.lower == 133.50 and band.upper == 163.10
+}
+
+test "a dividend that was cut off gives no band" {
+  start = "{feed_header}\nACME,split,3,2,\nACME,dividend,,,0.8"
+  Fs.write_file("data/closes.csv", "symbol,close\nACME,148.30\n")
+  Fs.write_file("data/actions.csv", start)
+  expect message("actions.csv") == "actions.csv, line 3: {cut_off}"
+
+  Fs.write_file("data/actions.csv", "{start}5\n")
+  band = load().band("ACME")
+  expect band.lower == 88.47 and band.upper == 108.10
+}
+
+test "a feed that was cut off at the end of its header isn't a day without actions" {
+  Fs.write_file("data/actions.csv", feed_header)
+  expect message("actions.csv") == "actions.csv, line 1: {cut_off}"
+
+  Fs.write_file("data/actions.csv", "{feed_header}\n")
+  band = load().band("ACME")
+  expect band.lower == 90 and band.upper == 110
+}
+
 test "a price file that's missing or wrong fails the load too" {
   expect load(closes_path: "absent.csv") fails LoadError { path: "absent.csv", problem: :missing }
   expect load(closes_path: "actions.csv") fails LoadError { problem: :invalid(1, _), .. }
