@@ -35,6 +35,7 @@ ActionRow is csv.Csv
 
 pub fn parse_closes(text: Str) -> List<Close> fails BadLine {
   claim if succeeds { result.size == row_count(text) }
+  claim if succeeds { is_ended(text) }
 
   parse_rows<CloseRow>(text).map(((_, row)) => Close { symbol: row.symbol, price: row.close })
 }
@@ -42,6 +43,7 @@ pub fn parse_closes(text: Str) -> List<Close> fails BadLine {
 pub fn parse_actions(text: Str) -> List<CorporateAction> fails BadLine {
   // No row is skipped, and a repeated one isn't merged, since a Day has to see it to refuse it.
   claim if succeeds { result.size == row_count(text) }
+  claim if succeeds { is_ended(text) }
 
   parse_rows<ActionRow>(text)
     .map(((line, row)) => CorporateAction { symbol: row.symbol, action: row.to_action(line) })
@@ -78,6 +80,7 @@ fn ActionRow.to_action(self, line: Int) -> Action fails BadLine {
 // Returns each row with its line number.
 fn parse_rows<Row: csv.Csv + Owned>(text: Str) -> List<(Int, Row)> fails BadLine {
   claim if succeeds { result.size == row_count(text) }
+  claim if succeeds { is_ended(text) }
 
   var rows = List<(Int, Row)>()
   {
@@ -113,3 +116,6 @@ fn describe(error: csv.RecordError) -> Text {
 
 // The number of rows below the header, as the CSV library defines them. A blank line isn't one.
 spec fn row_count(text: Str) -> Int { csv.table_of(csv.without_bom(text, true), ',').size - 1 }
+
+// Whether the last line was written to its end. If it wasn't, its last cell may be only a part.
+spec fn is_ended(text: Str) -> Bool { text.bytes.last() == '\n' }

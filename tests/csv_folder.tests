@@ -94,6 +94,32 @@ test "a feed that was cut off at the end of its header isn't a day without actio
   expect band.lower == 90 and band.upper == 110
 }
 
+// Good files, with every kind of cell that a cut could land in.
+const whole_closes = "\u{feff}note,symbol,close\n\"a\nb\",ACME,148.30\n\n€𝄞,ÅF,\n,\"BRK B\", 12 \n"
+const whole_feed = "{feed_header}\nACME,split,21,20,\n\n\"ÅF\",dividend,,,0.85\n"
+
+test "wherever a file is cut, unless it's just after a line break, the load says so" {
+  (path, text) = each(("closes.csv", whole_closes), ("actions.csv", whole_feed))
+  whole = text.replace("\n", each("\n", "\r\n"))
+  Fs.write_file("data/{path}", whole)
+  expect message("actions.csv") == "loaded"
+
+  var line = 1
+  for size in 0..whole.size {
+    if size > 0 and whole[size - 1] == '\n' {
+      line += 1
+    } else {
+      Fs.write_file("data/{path}", whole.bytes[..size])
+      expect message("actions.csv") == "{path}, line {line}: {cut_off}"
+    }
+  }
+}
+
+test "a cut just after a line break is seen if that's inside a quoted cell" {
+  Fs.write_file("data/closes.csv", "symbol,close,note\nACME,1,\"a\n")
+  expect load() fails LoadError { path: "closes.csv", problem: :invalid(2, _) }
+}
+
 test "a price file that's missing or wrong fails the load too" {
   expect load(closes_path: "absent.csv") fails LoadError { path: "absent.csv", problem: :missing }
   expect load(closes_path: "actions.csv") fails LoadError { problem: :invalid(1, _), .. }
