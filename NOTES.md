@@ -3,12 +3,6 @@
 ## Open questions
 SPEC.md leaves these open. Each says what the package does for now.
 
-- **How can a file that was cut off before it was read be told from a whole one?** The CSV formats
-  have no row count or end mark, so it often can't. A feed that stops after a row loses the later
-  actions, and a file that stops inside its last cell has the wrong number: a close of `14` for
-  `148.30`, or a dividend of `0.8` for `0.85`. That's the harm in rule 6. For now whoever writes a
-  file has to deliver it whole. Requiring a last line break would catch every cut but one between
-  rows, and would refuse some valid CSV. An end mark would catch them all.
 - **Should an action whose symbol has no close stop the whole day?** It doesn't, since a feed may
   cover instruments that the price file doesn't. That symbol just gets `no_close`. But if it's a
   misspelling, such as `acme` or `BRK-B` for `BRK.B`, the real instrument gets an unadjusted band,
@@ -23,9 +17,10 @@ SPEC.md leaves these open. Each says what the package does for now.
    band is inside the rounded one.
 5. The order in which a day's splits and dividends are listed makes no difference.
 6. I never get a band from a close that should have been adjusted and wasn't. If the feed can't be
-   read in full there are no bands, and an instrument that can't have a band says why. The two
-   open questions are about faults in a source that this can't see yet.
+   read in full there are no bands, and an instrument that can't have a band says why. The open
+   question is about a fault in a source that this can't see yet.
 7. An instrument gets its band unless one of the refusals really applies to it.
+8. Wherever a good file is cut, unless it's just after a line break, I get no bands.
 
 ## Other rules
 - A dividend on the day of a split is per old share, so it comes off the close first, and the split
@@ -50,6 +45,8 @@ SPEC.md leaves these open. Each says what the package does for now.
 - A symbol in a CSV file can only have plain spaces and characters that can be seen. A row with any
   other, such as a no-break space, a line break or a byte-order mark, fails the load.
 - Each CSV file needs its whole header, even on a day with no actions, so an empty file fails.
+- A file with no line break at its end is reported as cut off, and not for any bad row that it has.
+  That includes an empty file, and one that stops inside a character. A lone CR isn't a line break.
 - A row that can't be understood fails the whole load, with its line number. That includes an unknown
   action, a price that would need rounding, and a row that has both a ratio and an amount.
 - A file that the disk is too slow to read is reported as `unreadable`, since the system only says

@@ -49,6 +49,9 @@ that's listed beside its original is applied too, so have it replace that row. A
 share before the day's splits. A 5% stock dividend is a split of 21 for 20. Prices have up to 8
 decimal places and go up to about 92 billion, and percentages have up to 4 places.
 
+Each file has to end with a line break (LF or CRLF), even if it has only its header. One that doesn't
+may have been cut off, so it fails the load as a bad row does, with the number of its last line.
+
 If either file can't be read in full, `load` fails with a `LoadError` that names it. Otherwise
 `day.outcomes` has each symbol's band, or else its `Refusal`:
 
@@ -119,13 +122,14 @@ These hold for every tick grid, table of tiers, close and list of actions, unles
   Otherwise it names the path of a source that didn't.
 - `CsvFolder` gives rows just when the file that you named was read and its text was accepted. So a
   read that failed or was canceled is never taken for a day without actions.
+- It never gives rows from a file that doesn't end with a line break.
 - It gives as many rows as the file has below its header.
 
 ## Where the proofs stop
 - **The sources are believed.** Nothing can show that a provider of your own returned every row, or
-  that a file is today's and was written to its end. Either file reads as a whole one if it was cut
-  off after a row, or inside that row's last cell. So write each file under another name, and then
-  rename it.
+  that a file is today's.
+- **A cut exactly between two rows can't be seen,** since the files have no end mark. A feed that's
+  cut there loses its later actions. So write each file under another name, and then rename it.
 - **An action only adjusts the close with exactly its symbol.** If the feed says `acme` and the price
   file says `ACME`, then `ACME` gets an unadjusted band, and `acme` gets `no_close`. So have someone
   look at each `no_close` in `day.outcomes` before trading starts.
@@ -133,7 +137,7 @@ These hold for every tick grid, table of tiers, close and list of actions, unles
 
 Only tested:
 - Which CSV texts are accepted, how their cells become symbols, numbers and actions, and the line
-  number of a bad row.
+  number of a bad row or a cut.
 - The `problem` that a `LoadError` gives, and that a path can't leave the folder.
 - That the order of the closes makes no difference, and the order of `day.outcomes`.
 - The messages and the fakes.

@@ -82,11 +82,14 @@ fn parse_rows<Row: csv.Csv + Owned>(text: Str) -> List<(Int, Row)> fails BadLine
   claim if succeeds { result.size == row_count(text) }
   claim if succeeds { is_ended(text) }
 
+  // CSV doesn't ask for a last line break, but without one, 148.30 that's cut to 14 would be read.
+  if not text.ends_with("\n") { fail cut_off(text) }
+
   var rows = List<(Int, Row)>()
   {
     var reader = csv.named_reader(text, ',')
 
-    // Checked even if there are no rows, so that an empty download isn't a day without actions.
+    // Checked even if there are no rows, so that the wrong file isn't a day without actions.
     for column in csv.column_names<Row>() {
       if not reader.names.any(name => name.trim() == column) {
         fail BadLine { line: reader.line, reason: "there's no column called {column}" }
@@ -107,6 +110,14 @@ fn parse_rows<Row: csv.Csv + Owned>(text: Str) -> List<(Int, Row)> fails BadLine
   }
 
   rows
+}
+
+// Names the last line of a file that stops partway through it, after `text`.
+pub fn cut_off(text: Str) -> BadLine {
+  BadLine {
+    line: text.count("\n") + 1,
+    reason: "there's no line break at the end, so the file may have been cut off",
+  }
 }
 
 fn describe(error: csv.RecordError) -> Text {

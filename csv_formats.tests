@@ -74,11 +74,14 @@ test "a row that's repeated is read each time" {
   expect parse_actions("{header}ACME,split,2,1,\nACME,split,2,1,\n").size == 2
 }
 
-test "the last row needs no line break, but it needs all of its cells" {
+test "the last row needs its line break, and all of its cells" {
   row = "BOLT,split,21,20,"
-  expect parse_actions("{header}{row}")
+  expect parse_actions("{header}{row}\n")
     == [CorporateAction { symbol: "BOLT", action: split(21, 20) }]
-  expect parse_actions("{header}{row[..each(1..row.size)]}") fails BadLine { line: 2, .. }
+  expect parse_actions("{header}{row}") fails BadLine { line: 2, .. }
+
+  part = row[..each(1..row.size)]
+  expect parse_actions("{header}{part}{each("", "\n")}") fails BadLine { line: 2, .. }
 }
 
 test "each column is needed, even if there are no rows" {

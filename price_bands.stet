@@ -131,15 +131,20 @@ pub CsvFolder is PriceFile {
   fn read_closes(self, path: Str) -> PriceFile.read_closes uses files.read {
     // Rows only come from the whole text of the file that was named.
     claim if result is :ok(rows) {
-      any grants.Readable.read_text(_, name, _) returned whole {
-        name == path and csv_formats.parse_closes(whole) returns parsed and parsed == rows
+      any grants.Readable.read(_, name, _) returned whole {
+        name == path
+          and whole.utf8() is some(contents)
+          and csv_formats.parse_closes(contents) returns parsed
+          and parsed == rows
       }
     }
 
-    // It only fails if the read does, or the text is refused.
-    claim grants.Readable.read_text(name: path) called
-    claim every grants.Readable.read_text returned whole {
-      result is :ok(_) or csv_formats.parse_closes(whole) fails _
+    // It only fails if the read does, or the file isn't text, or the text is refused.
+    claim grants.Readable.read(name: path) called
+    claim every grants.Readable.read returned whole {
+      if whole.utf8() is some(contents) {
+        result is :ok(_) or csv_formats.parse_closes(contents) fails _
+      }
     }
 
     text = @read_text(path) catch problem { return :failed(problem) }
@@ -151,15 +156,20 @@ pub CsvFolder is ActionFeed {
   fn read_actions(self, path: Str) -> ActionFeed.read_actions uses files.read {
     // A read that fails in any way is never taken for a day without actions.
     claim if result is :ok(rows) {
-      any grants.Readable.read_text(_, name, _) returned whole {
-        name == path and csv_formats.parse_actions(whole) returns parsed and parsed == rows
+      any grants.Readable.read(_, name, _) returned whole {
+        name == path
+          and whole.utf8() is some(contents)
+          and csv_formats.parse_actions(contents) returns parsed
+          and parsed == rows
       }
     }
 
-    // It only fails if the read does, or the text is refused.
-    claim grants.Readable.read_text(name: path) called
-    claim every grants.Readable.read_text returned whole {
-      result is :ok(_) or csv_formats.parse_actions(whole) fails _
+    // It only fails if the read does, or the file isn't text, or the text is refused.
+    claim grants.Readable.read(name: path) called
+    claim every grants.Readable.read returned whole {
+      if whole.utf8() is some(contents) {
+        result is :ok(_) or csv_formats.parse_actions(contents) fails _
+      }
     }
 
     text = @read_text(path) catch problem { return :failed(problem) }
@@ -168,11 +178,18 @@ pub CsvFolder is ActionFeed {
 }
 
 fn CsvFolder.read_text(self, path: Str) -> Text fails ReadProblem {
-  @folder.read_text(path) catch e {
+  bytes = @folder.read(path) catch e {
     match e.reason {
       :missing => fail :missing
       :canceled => fail :canceled
       else => fail :unreadable("{e.reason}")
     }
   }
+
+  if bytes.utf8() is some(text) { return text }
+
+  // A file that was cut off inside a character isn't UTF-8 either, but it's the cut that matters.
+  start = bytes.trim_partial_char().utf8() else fail :unreadable("it isn't UTF-8 text")
+  cut = csv_formats.cut_off(start)
+  fail :invalid(cut.line, cut.reason)
 }

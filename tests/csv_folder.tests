@@ -5,6 +5,9 @@ import system { FakeDisk }
 import tasks
 import ../samples { sample_rules }
 
+const feed_header = "symbol,action,new_shares,old_shares,amount"
+const cut_off = "there's no line break at the end, so the file may have been cut off"
+
 fn disk_with_files() -> FakeDisk {
   var disk = FakeDisk.new()
   disk.write_file("data/closes.csv", "symbol,close\nACME,100\n")
@@ -36,8 +39,10 @@ test "a day is loaded from a folder" {
 test "a feed with only its header is a day without actions, and an empty one isn't" {
   Fs.write_file("data/quiet.csv", "symbol,action,new_shares,old_shares,amount\n")
   Fs.write_file("data/empty.csv", "")
+  Fs.write_file("data/blank.csv", "\n")
   expect load("quiet.csv").band("ACME").reference == 100
-  expect message("empty.csv") == "empty.csv, line 1: there's no column called symbol"
+  expect message("empty.csv") == "empty.csv, line 1: {cut_off}"
+  expect message("blank.csv") == "blank.csv, line 1: there's no column called symbol"
 }
 
 test "a failure says which file, and what's wrong with it" {
@@ -58,9 +63,6 @@ test "a split isn't lost to a character in its symbol that can't be seen" {
   expect message("actions.csv")
     == "actions.csv, line 2: symbol: has a hidden or unprintable character"
 }
-
-const feed_header = "symbol,action,new_shares,old_shares,amount"
-const cut_off = "there's no line break at the end, so the file may have been cut off"
 
 test "a close that was cut off gives no band" {
   Fs.write_file("data/closes.csv", "symbol,close\nACME,14")
