@@ -1,5 +1,5 @@
 import grants
-import price_bands { ActionFeed, CsvFolder, Day, LoadError, PriceFile, ReadProblem }
+import price_bands { ActionFeed, CsvFolder, Day, LoadError, Price, PriceFile, ReadProblem }
 import sim
 import system { FakeDisk }
 import tasks
@@ -120,6 +120,50 @@ test "wherever a file is cut, unless it's just after a line break, the load says
 test "a cut just after a line break is seen if that's inside a quoted cell" {
   Fs.write_file("data/closes.csv", "symbol,close,note\nACME,1,\"a\n")
   expect load() fails LoadError { path: "closes.csv", problem: :invalid(2, _) }
+}
+
+// Loads files with these rows, and describes each symbol's band or refusal.
+fn outcomes_of(closes: [Str], actions: [Str]) -> List<Text> {
+  Fs.write_file("data/closes.csv", "symbol,close\n{closes.join("\n")}\n")
+  Fs.write_file("data/actions.csv", "{feed_header}\n{actions.join("\n")}\n")
+  load().outcomes.map((symbol, outcome) => match outcome {
+    :banded(band) => "{symbol}: {short(band.lower)} to {short(band.upper)}"
+    :refused(refusal) => "{symbol}: {refusal.name}"
+  })
+}
+
+fn short(price: Price) -> Text { price.text().without_trailing_zeros() }
+
+test "a split under another spelling doesn't leave its instrument with the old band" {
+  expect outcomes_of(["BRK.B,100", "BRK.A,200"], ["BRK-B,split,2,1,"])
+    == ["BRK.B: unmatched_action", "BRK.A: 180 to 220", "BRK-B: no_close"]
+}
+
+test "symbols that look alike are separate instruments, and a stray action refuses them all" {
+  expect outcomes_of(["ACME,100", "acme,100"], ["acme,split,2,1,"])
+    == ["ACME: 90 to 110", "acme: 45 to 55"]
+  expect outcomes_of(["ACME,100", "acme,100"], ["acme,split,2,1,", "Acme,dividend,,,1"])
+    == ["ACME: unmatched_action", "acme: unmatched_action", "Acme: no_close"]
+}
+
+test "an action for a blank close, or with some other misspelling, refuses nothing else" {
+  expect outcomes_of(["ACME,100", "acme,"], ["acme,split,2,1,", "ACMF,split,2,1,"])
+    == ["ACME: 90 to 110", "acme: no_close", "ACMF: no_close"]
+}
+
+test "a stray action ranks after a problem with the close, and before a repeated action" {
+  expect outcomes_of(
+    ["AA,10", "AA,11", "BB,", "CC,10"],
+    ["aa,dividend,,,1", "bb,dividend,,,1", "c c,dividend,,,1", "CC,split,2,1,", "CC,split,2,1,"],
+  )
+    == [
+      "AA: conflicting_closes",
+      "BB: no_close",
+      "CC: unmatched_action",
+      "aa: no_close",
+      "bb: no_close",
+      "c c: no_close",
+    ]
 }
 
 test "a price file that's missing or wrong fails the load too" {

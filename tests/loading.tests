@@ -25,6 +25,12 @@ test "the fake price file keeps a symbol's latest close" {
   expect load().band("ACME").reference == 80
 }
 
+test "an action under another spelling is noticed, whatever the source" {
+  PriceFile.set_close("RDS A", 60)
+  ActionFeed.add_dividend("rds/a", 2)
+  expect load().band("RDS A") fails _
+}
+
 test "there are no bands without the action feed" {
   PriceFile.set_close("ACME", 100)
   ActionFeed.read_actions.answer_next(each(:failed(:missing), :timed_out, :canceled, :malformed))
