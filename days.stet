@@ -6,6 +6,7 @@ import ./bands { Band, Rules }
 import ./prices { Price }
 import ./references { Action }
 import ./refusals { Refusal }
+import ./spellings
 
 // `price` is none for an instrument that's listed without a close.
 pub data Close { symbol: Text, price: Price? }
@@ -25,6 +26,16 @@ pub fn Day.new(rules: Rules, closes: [Close], actions: [CorporateAction]) -> Day
       closes.filter(row => row.symbol == symbol),
       actions.filter(row => row.symbol == symbol),
     )
+  }
+
+  // An action that may have missed its instrument never leaves it with a band, and no other
+  // instrument is refused for that.
+  claim every symbol, found in result.outcomes {
+    if looks_like_a_stray(symbol, closes, actions) {
+      found is :refused(:no_close | :conflicting_closes | :unmatched_action)
+    } else {
+      found is not :refused(:unmatched_action)
+    }
   }
 
   claim every row in closes { result.outcomes.has(row.symbol) }
@@ -58,6 +69,14 @@ pub fn Day.new(rules: Rules, closes: [Close], actions: [CorporateAction]) -> Day
   }
 
   Day { outcomes }
+}
+
+// An action is stray if its exact symbol is on no row of the closes, not even a blank one.
+pub spec fn looks_like_a_stray(symbol: Str, closes: [Close], actions: [CorporateAction]) -> Bool {
+  any stray in actions {
+    spellings.look_alike(stray.symbol, symbol)
+      and every row in closes { row.symbol != stray.symbol }
+  }
 }
 
 // Fails with `no_close` for a symbol that wasn't listed at all.

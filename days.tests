@@ -84,16 +84,64 @@ test "a close that disagrees is found wherever it's listed" {
   expect Day.new(sample_rules(), closes, []).band("ACME") fails :conflicting_closes
 }
 
-test "symbols are compared exactly" {
+test "an action is only applied to exactly its symbol" {
   other = each("acme", "ACME ", "ACME.B", "")
   day = Day.new(sample_rules(), [close("ACME", 100)], [action(other, split(2, 1))])
   expect day.outcomes[other] == :refused(:no_close)
-  expect day.band("ACME").reference == 100
   expect day.band(other) fails :no_close
+  if other is "acme" | "ACME " {
+    expect day.band("ACME") fails :unmatched_action
+  } else {
+    expect day.band("ACME").reference == 100
+  }
+}
+
+// Whether a split for `stray` gets `listed` refused. If it doesn't, the close has to be untouched.
+fn is_refused_for(listed: Str, stray: Str) -> Bool {
+  day = Day.new(sample_rules(), [close(listed, 100)], [action(stray, split(2, 1))])
+  band = day.band(listed) catch :unmatched_action { return true }
+  expect band.reference == 100
+  false
+}
+
+const separators = " .-/_"
+const upper_case = "ABCDEFGHIJKLMNOPQRSTUVWXYZ"
+const lower_case = "abcdefghijklmnopqrstuvwxyz"
+
+// All of ASCII, and some characters that a wider idea of case or of a separator would take in.
+fn tried_chars() -> List<Char> {
+  List.filled_by(128, code => Char(u8(code))) + "Åå\u{212a}\u{a0}\u{2010}\u{2013}".char_list()
+}
+
+test "only the five separators are dropped, wherever they are and however many" {
+  for char in tried_chars() {
+    is_dropped = separators.contains("{char}")
+    for marked in ["{char}AB", "A{char}B", "AB{char}", "{char}A{char}{char}B"] {
+      expect is_refused_for("AB", marked) == is_dropped
+      expect is_refused_for(marked, "AB") == is_dropped
+    }
+  }
+}
+
+test "a character only looks like its other case in A to Z, or else as a separator" {
+  cases = List.filled_by(26, i => "{upper_case[i..i + 1]}{lower_case[i..i + 1]}")
+  for a in tried_chars() {
+    for b in tried_chars().filter(other => other != a) {
+      is_alike = (cases + [separators]).any(set => set.contains("{a}") and set.contains("{b}"))
+      expect is_refused_for("{a}", "{b}") == is_alike
+    }
+  }
 }
 
 // With so few values, rows often share a symbol or repeat each other.
-type Symbol = acme | bolt | calm
+table Symbol | spelling: Str | company: Str {
+  acme       | "ACME"        | "Acme"
+  lower_case | "acme"        | "Acme"
+  separated  | "A.c me"      | "Acme"
+  bolt       | "BOLT"        | "Bolt"
+  calm       | "CALM"        | "Calm"
+}
+
 type Few = Int where 1 <= it <= 4
 type Row = closed(Symbol, Few?) | divided(Symbol, Few, Few) | paid(Symbol, Few)
 
@@ -101,9 +149,9 @@ fn files_of(rows: [Row]) -> (List<Close>, List<CorporateAction>) {
   var closes = List<Close>(), actions = List<CorporateAction>()
   for row in rows {
     match row {
-      :closed(symbol, price) => closes.push(close(symbol.name, price.map(n => Price(n * 2))))
-      :divided(symbol, after, before) => actions.push(action(symbol.name, split(after, before)))
-      :paid(symbol, amount) => actions.push(action(symbol.name, :dividend(Price(amount))))
+      :closed(symbol, price) => closes.push(close(symbol.spelling, price.map(n => Price(n * 2))))
+      :divided(symbol, after, before) => actions.push(action(symbol.spelling, split(after, before)))
+      :paid(symbol, amount) => actions.push(action(symbol.spelling, :dividend(Price(amount))))
     }
   }
 
@@ -119,12 +167,18 @@ fn payout(action: Action) -> Text {
 }
 
 // README.md's table of refusals, read from the top. It's none for a symbol that isn't listed.
-fn model_outcome(symbol: Str, closes: [Close], rows: [CorporateAction]) -> Outcome? {
-  prices = closes.filter(row => row.symbol == symbol).map(row => row.price)
-  actions = rows.filter(row => row.symbol == symbol).map(row => row.action)
+fn model_outcome(symbol: Symbol, closes: [Close], rows: [CorporateAction]) -> Outcome? {
+  prices = closes.filter(row => row.symbol == symbol.spelling).map(row => row.price)
+  actions = rows.filter(row => row.symbol == symbol.spelling).map(row => row.action)
   if prices.is_empty() and actions.is_empty() { return none }
   price = prices.filter_map(listed => listed).last() else return :refused(:no_close)
   if prices.any(other => other != price) { return :refused(:conflicting_closes) }
+  for other in Symbol.all.filter(other => other.company == symbol.company) {
+    is_listed = closes.any(row => row.symbol == other.spelling)
+    has_action = rows.any(row => row.symbol == other.spelling)
+    if has_action and not is_listed { return :refused(:unmatched_action) }
+  }
+
   payouts = actions.map(payout)
   if payouts.any(a => payouts.count(b => a == b) > 1) { return :refused(:repeated_action) }
   rules = sample_rules()
@@ -135,7 +189,7 @@ test "a day agrees with a plain model" (rows: List<Row>) {
   (closes, actions) = files_of(rows)
   day = Day.new(sample_rules(), closes, actions)
   for symbol in Symbol.all {
-    expect day.outcomes.get(symbol.name) == model_outcome(symbol.name, closes, actions)
+    expect day.outcomes.get(symbol.spelling) == model_outcome(symbol, closes, actions)
   }
 
   // The symbols come in the order that they were first listed, with the closes first.

@@ -2,6 +2,7 @@
 pub table Refusal    | message: Str {
   no_close           | "there's no closing price"
   conflicting_closes | "it's listed with different closing prices"
+  unmatched_action   | "an action that matches no close has a symbol that looks like this one"
   repeated_action    | "the same corporate action is listed twice"
   no_value_left      | "the close, less any dividends, isn't above 0"
   no_tick_in_band    | "no price on the tick grid is inside the band"

@@ -28,7 +28,7 @@ test "the fake price file keeps a symbol's latest close" {
 test "an action under another spelling is noticed, whatever the source" {
   PriceFile.set_close("RDS A", 60)
   ActionFeed.add_dividend("rds/a", 2)
-  expect load().band("RDS A") fails _
+  expect load().band("RDS A") fails :unmatched_action
 }
 
 test "there are no bands without the action feed" {
