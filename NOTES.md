@@ -1,12 +1,7 @@
 # Notes
 
 ## Open questions
-SPEC.md leaves these open. Each says what the package does for now.
-
-- **Should an action whose symbol has no close stop the whole day?** It doesn't, since a feed may
-  cover instruments that the price file doesn't. That symbol just gets `no_close`. But if it's a
-  misspelling, such as `acme` or `BRK-B` for `BRK.B`, the real instrument gets an unadjusted band,
-  which is also the harm in rule 6. For now the caller has to look for `no_close` in the outcomes.
+None.
 
 ## Rules that must always hold
 1. Every band edge is a price that I can trade at: it's on the tick grid that applies at that price.
@@ -15,12 +10,15 @@ SPEC.md leaves these open. Each says what the package does for now.
 3. The lower edge never exceeds the upper edge.
 4. A band is never narrower than it has to be: every price on the grid that's inside the unrounded
    band is inside the rounded one.
-5. The order in which a day's splits and dividends are listed makes no difference.
+5. The order of the rows, in the closes or the actions, changes no band and no refusal.
 6. I never get a band from a close that should have been adjusted and wasn't. If the feed can't be
-   read in full there are no bands, and an instrument that can't have a band says why. The open
-   question is about a fault in a source that this can't see yet.
+   read in full there are no bands, and an instrument that can't have a band says why. That's as far
+   as the input allows: a cut exactly between two rows can't be seen, nor can a misspelling that
+   doesn't look like its symbol.
 7. An instrument gets its band unless one of the refusals really applies to it.
 8. Wherever a good file is cut, unless it's just after a line break, I get no bands.
+9. An instrument never gets a band while a stray action's symbol looks like its own, and never gets
+   `unmatched_action` otherwise. README.md defines both terms.
 
 ## Other rules
 - A dividend on the day of a split is per old share, so it comes off the close first, and the split
@@ -40,8 +38,9 @@ SPEC.md leaves these open. Each says what the package does for now.
   written, so the product of a day's old shares, and of its new shares, each has to fit in an Int.
 - `rules.band` applies every action that it's given. Only a `Day` refuses a repeated one.
 - A close that's listed twice with the same price counts once.
-- Symbols are compared exactly, including case, after the spaces and tabs around a CSV cell are
-  dropped. An action whose symbol matches no close shows up in the outcomes as `no_close`.
+- An action is matched to a close by its exact symbol, after the spaces and tabs around a CSV cell
+  are dropped.
+- Symbols that have nothing but spaces, dots, hyphens, slashes and underscores all look alike.
 - A symbol in a CSV file can only have plain spaces and characters that can be seen. A row with any
   other, such as a no-break space, a line break or a byte-order mark, fails the load.
 - Each CSV file needs its whole header, even on a day with no actions, so an empty file fails.

@@ -59,12 +59,19 @@ If either file can't be read in full, `load` fails with a `LoadError` that names
 |-|-|
 | `no_close` | The symbol has no close, or only blank ones. |
 | `conflicting_closes` | It's listed with different closes, or with a close and a blank. |
+| `unmatched_action` | A stray action's symbol looks like its own, as below. |
 | `repeated_action` | The same action is listed twice for it. A split of 4 for 2 is the same as 2 for 1. |
 | `no_value_left` | Its close, less its dividends, isn't above 0. |
 | `no_tick_in_band` | No tick is inside the unrounded band. |
 | `too_large` | The upper edge is past the largest price, or the exact fraction doesn't fit. |
 
-If one of the first four applies, the symbol gets the first that does.
+If one of the first five applies, the symbol gets the first that does.
+
+An action is *stray* if its exact symbol is on no row of the closes, not even a blank one. It's never
+applied, its own symbol gets `no_close`, and the day goes on. Two symbols *look alike* if they're
+equal once A to Z are taken as a to z, and every plain space, dot, hyphen, slash and underscore is
+dropped. So a stray split for `BRK-B` gets `BRK.B` refused. Symbols that look alike and are each in
+the closes are separate instruments, each with its own actions.
 
 For another source, provide the ports `PriceFile` and `ActionFeed` yourself. If you already have the
 data, call `Day.new(rules, closes, actions)`, or `rules.band(close, actions)` for one instrument.
@@ -104,9 +111,11 @@ These hold for every tick grid, table of tiers, close and list of actions, unles
 - A table of ticks or tiers is accepted just when it's valid, and a refusal names its first bad row.
 
 **A day**
-- Every symbol in the closes or the actions has an outcome, which comes from all of its own rows and
-  no others.
-- Each of the table's first three refusals is given just when it's the first that applies. Any other
+- Every symbol in the closes or the actions has an outcome, which comes from all of its own rows,
+  and from whether a stray action's symbol looks like its own. No other row affects it.
+- An instrument never gets a band while a stray action's symbol looks like its own, and never gets
+  `unmatched_action` otherwise.
+- Each of the table's first four refusals is given just when it's the first that applies. Any other
   symbol gets what `rules.band` gives for its close and all of its actions.
 - Reordering the actions, for one instrument or in the whole feed, changes no band and no refusal.
 - The calculation, from building the tables to checking an order, can't overflow or panic.
@@ -130,9 +139,9 @@ These hold for every tick grid, table of tiers, close and list of actions, unles
   that a file is today's.
 - **A cut exactly between two rows can't be seen,** since the files have no end mark. A feed that's
   cut there loses its later actions. So write each file under another name, and then rename it.
-- **An action only adjusts the close with exactly its symbol.** If the feed says `acme` and the price
-  file says `ACME`, then `ACME` gets an unadjusted band, and `acme` gets `no_close`. So have someone
-  look at each `no_close` in `day.outcomes` before trading starts.
+- **Any other misspelling shows only as a `no_close`.** If the feed says `ACMF` and the price file
+  says `ACME`, they don't look alike, so `ACME` gets an unadjusted band, and `ACMF` gets `no_close`.
+  So have someone look at each `no_close` in `day.outcomes` before trading starts.
 - **The claims of Stet's own libraries are assumed,** including those for CSV and `u128`.
 
 Only tested:

@@ -1,4 +1,4 @@
-// A whole market's bands for one day. A problem with one instrument doesn't affect the others.
+// A whole market's bands for one day. A problem with one instrument doesn't stop the others.
 
 must not panic
 
@@ -19,12 +19,13 @@ pub type Outcome = banded(Band) | refused(Refusal)
 pub type Day { pub readonly outcomes: Map<Text, Outcome> }
 
 pub fn Day.new(rules: Rules, closes: [Close], actions: [CorporateAction]) -> Day {
-  // Each symbol is judged on all of its own rows, and on no others.
+  // Each symbol is judged on all of its own rows, and on whether it looks like a stray action's.
   claim every symbol, found in result.outcomes {
     found == judge(
       rules,
       closes.filter(row => row.symbol == symbol),
       actions.filter(row => row.symbol == symbol),
+      looks_like_a_stray(symbol, closes, actions),
     )
   }
 
@@ -46,13 +47,18 @@ pub fn Day.new(rules: Rules, closes: [Close], actions: [CorporateAction]) -> Day
 
   closes_by_symbol = closes.group_by(row => row.symbol)
   actions_by_symbol = actions.group_by(row => row.symbol)
+  strays = stray_keys(closes_by_symbol, actions)
   var outcomes = Map<Text, Outcome>()
   for symbol, own_closes in closes_by_symbol {
     // Without these two steps, the first claim needs a long search.
     prove own_closes == closes.filter(row => row.symbol == symbol)
     prove (actions_by_symbol.get(symbol) else []) == actions.filter(row => row.symbol == symbol)
 
-    outcomes[symbol] = judge(rules, own_closes, actions_by_symbol.get(symbol) else [])
+    is_like_stray = not strays.is_empty() and strays.has(spellings.key(symbol))
+    prove is_like_stray == looks_like_a_stray(symbol, closes, actions)
+
+    outcomes[symbol] =
+      judge(rules, own_closes, actions_by_symbol.get(symbol) else [], is_like_stray)
   }
 
   // An action with no close may be a misspelled symbol, so it's reported.
@@ -69,6 +75,25 @@ pub fn Day.new(rules: Rules, closes: [Close], actions: [CorporateAction]) -> Day
   }
 
   Day { outcomes }
+}
+
+// The spelling key of each action's symbol that isn't in the closes.
+fn stray_keys(
+  closes_by_symbol: Map<Text, List<Close>>,
+  actions: [CorporateAction],
+) -> Set<List<u8>> {
+  claim every key: List<u8> {
+    result.has(key) == any row in actions {
+      not closes_by_symbol.has(row.symbol) and spellings.essence(row.symbol) == key
+    }
+  }
+
+  var keys = Set<List<u8>>()
+  for row in actions {
+    if not closes_by_symbol.has(row.symbol) { keys.add(spellings.key(row.symbol)) }
+  }
+
+  keys
 }
 
 // An action is stray if its exact symbol is on no row of the closes, not even a blank one.
@@ -93,8 +118,13 @@ pub fn Day.band(self, symbol: Str) -> Band fails Refusal {
   }
 }
 
-// Decides one instrument's outcome from its rows.
-pub fn judge(rules: Rules, closes: [Close], rows: [CorporateAction]) -> Outcome {
+// Decides one instrument's outcome from its rows, and whether a stray action may be meant for it.
+pub fn judge(
+  rules: Rules,
+  closes: [Close],
+  rows: [CorporateAction],
+  is_like_stray: Bool,
+) -> Outcome {
   // A band only comes from a close that's beyond doubt, and takes in every action.
   claim if result is :banded(_) {
     closes.size > 0 and every row in closes {
@@ -108,22 +138,25 @@ pub fn judge(rules: Rules, closes: [Close], rows: [CorporateAction]) -> Outcome 
     any b in closes { a.price != b.price }
   }
 
+  spec has_close = not (is_unpriced or is_disputed)
   spec has_repeat = any i, row in rows {
     any j in 0..i { references.is_same_action(rows[j].action, row.action) }
   }
 
   claim (result is :refused(:no_close)) == is_unpriced
   claim (result is :refused(:conflicting_closes)) == is_disputed
-  claim (result is :refused(:repeated_action)) == (has_repeat and not (is_unpriced or is_disputed))
+  claim (result is :refused(:unmatched_action)) == (is_like_stray and has_close)
+  claim (result is :refused(:repeated_action)) == (has_repeat and has_close and not is_like_stray)
 
   // Otherwise it gets what `rules.band` gives, however many rows it has.
-  claim if not (is_unpriced or is_disputed or has_repeat) {
+  claim if has_close and not (is_like_stray or has_repeat) {
     closes[0].price is some(close) and result == outcome(rules, close, rows.map(row => row.action))
   }
 
   first = closes.first() else return :refused(:no_close)
   if closes.any(other => other.price != first.price) { return :refused(:conflicting_closes) }
   close = first.price else return :refused(:no_close)
+  if is_like_stray { return :refused(:unmatched_action) }
 
   // If the feed sent a row again, applying it twice would put the band in the wrong place.
   actions = rows.map(row => row.action)

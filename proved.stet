@@ -1,7 +1,7 @@
 // The laws that span several calls. This file is only here for its proofs.
 
 import ./bands { Band, Rules }
-import ./days { Close, CorporateAction, Day, judge, outcome }
+import ./days { Close, CorporateAction, Day, judge, looks_like_a_stray, outcome }
 import ./prices { Price }
 import ./references { Action }
 import ./tiers { Tier }
@@ -28,13 +28,16 @@ pub proof fn feed_order_is_ignored(
   spec own_closes = closes.filter(row => row.symbol == symbol)
   spec own_a = a.filter(row => row.symbol == symbol)
   spec own_b = b.filter(row => row.symbol == symbol)
+  spec is_like_stray = looks_like_a_stray(symbol, closes, a)
 
   // The condition only rules out a call that runs out of memory.
-  claim if judge(rules, own_closes, own_a) returns _ and judge(rules, own_closes, own_b) returns _ {
+  claim if judge(rules, own_closes, own_a, is_like_stray) returns _
+      and judge(rules, own_closes, own_b, is_like_stray) returns _ {
     Day.new(rules, closes, a).outcomes.get(symbol) == Day.new(rules, closes, b).outcomes.get(symbol)
   }
 
-  row_order_is_ignored(rules, own_closes, own_a, own_b)
+  prove looks_like_a_stray(symbol, closes, b) == is_like_stray
+  row_order_is_ignored(rules, own_closes, own_a, own_b, is_like_stray)
 }
 
 proof fn row_order_is_ignored(
@@ -42,10 +45,11 @@ proof fn row_order_is_ignored(
   closes: [Close],
   a: [CorporateAction],
   b: [CorporateAction],
+  is_like_stray: Bool,
 ) {
   require is_permutation(a, b)
 
-  claim judge(rules, closes, a) == judge(rules, closes, b)
+  claim judge(rules, closes, a, is_like_stray) == judge(rules, closes, b, is_like_stray)
 
   first = closes.first() else return
   close = first.price else return
@@ -64,13 +68,14 @@ pub fn goes_ahead(
   spec own_closes = closes.filter(row => row.symbol == symbol)
   spec own_rows = feed.filter(row => row.symbol == symbol)
   spec actions = own_rows.map(row => row.action)
+  spec is_like_stray = looks_like_a_stray(symbol, closes, feed)
 
   // This only rules out a call that runs out of memory.
-  spec fits = judge(rules, own_closes, own_rows) returns _
+  spec fits = judge(rules, own_closes, own_rows, is_like_stray) returns _
 
-  // A symbol has a band unless its own rows are refused, and `judge` claims when that is.
+  // A symbol has a band unless `judge` refuses it, and `judge` claims when that is.
   claim if fits {
-    (result is none) == (judge(rules, own_closes, own_rows) is :refused(_))
+    (result is none) == (judge(rules, own_closes, own_rows, is_like_stray) is :refused(_))
   }
 
   // An order never goes ahead if it's far from any close that its symbol is listed with.
