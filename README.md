@@ -117,7 +117,7 @@ These hold for every tick grid, table of tiers, close and list of actions, unles
   `unmatched_action` otherwise.
 - Each of the table's first four refusals is given just when it's the first that applies. Any other
   symbol gets what `rules.band` gives for its close and all of its actions.
-- Reordering the actions, for one instrument or in the whole feed, changes no band and no refusal.
+- Reordering the closes or the actions changes no band and no refusal.
 - The calculation, from building the tables to checking an order, can't overflow or panic.
 
 **An order check**
@@ -148,7 +148,7 @@ Only tested:
 - Which CSV texts are accepted, how their cells become symbols, numbers and actions, and the line
   number of a bad row or a cut.
 - The `problem` that a `LoadError` gives, and that a path can't leave the folder.
-- That the order of the closes makes no difference, and the order of `day.outcomes`.
+- The order of `day.outcomes`.
 - The messages and the fakes.
 
 Checked at run time, where you make one: a `Price` or a `Percent` isn't negative, and `Shares` is at

@@ -56,6 +56,31 @@ proof fn row_order_is_ignored(
   order_is_ignored(rules, close, a.map(row => row.action), b.map(row => row.action))
 }
 
+// Nor does the order of the closes matter. Together, the two laws let both files be reordered.
+pub proof fn close_order_is_ignored(
+  rules: Rules,
+  a: [Close],
+  b: [Close],
+  feed: [CorporateAction],
+  symbol: Text,
+) {
+  require is_permutation(a, b)
+
+  spec own_a = a.filter(row => row.symbol == symbol)
+  spec own_b = b.filter(row => row.symbol == symbol)
+  spec own_rows = feed.filter(row => row.symbol == symbol)
+  spec is_like_stray = looks_like_a_stray(symbol, a, feed)
+
+  // The condition only rules out a call that runs out of memory.
+  claim if judge(rules, own_a, own_rows, is_like_stray) returns _
+      and judge(rules, own_b, own_rows, is_like_stray) returns _ {
+    Day.new(rules, a, feed).outcomes.get(symbol) == Day.new(rules, b, feed).outcomes.get(symbol)
+  }
+
+  prove looks_like_a_stray(symbol, b, feed) == is_like_stray
+  prove is_permutation(own_a, own_b)
+}
+
 // The calls that an order check makes, from the day's rows to its answer. Returns none if the
 // symbol has no band.
 pub fn goes_ahead(
