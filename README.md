@@ -139,9 +139,9 @@ These hold for every tick grid, table of tiers, close and list of actions, unles
   that a file is today's.
 - **A cut exactly between two rows can't be seen,** since the files have no end mark. A feed that's
   cut there loses its later actions. So write each file under another name, and then rename it.
-- **Any other misspelling shows only as a `no_close`.** If the feed says `ACMF` and the price file
-  says `ACME`, they don't look alike, so `ACME` gets an unadjusted band, and `ACMF` gets `no_close`.
-  So have someone look at each `no_close` in `day.outcomes` before trading starts.
+- **A misspelling that doesn't look like its symbol shows only as a `no_close`.** If the feed says
+  `ACMF` and the price file says `ACME`, then `ACME` gets an unadjusted band, and `ACMF` gets
+  `no_close`. So have someone look at each `no_close` in `day.outcomes` before trading starts.
 - **The claims of Stet's own libraries are assumed,** including those for CSV and `u128`.
 
 Only tested:

@@ -54,6 +54,7 @@ pub fn Day.new(rules: Rules, closes: [Close], actions: [CorporateAction]) -> Day
     prove own_closes == closes.filter(row => row.symbol == symbol)
     prove (actions_by_symbol.get(symbol) else []) == actions.filter(row => row.symbol == symbol)
 
+    // A day without strays doesn't pay for a key for each symbol.
     is_like_stray = not strays.is_empty() and strays.has(spellings.key(symbol))
     prove is_like_stray == looks_like_a_stray(symbol, closes, actions)
 
