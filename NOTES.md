@@ -14,11 +14,18 @@ None.
 6. I never get a band from a close that should have been adjusted and wasn't. If the feed can't be
    read in full there are no bands, and an instrument that can't have a band says why. That's as far
    as the input allows: a cut exactly between two rows can't be seen, nor can a misspelling that
-   doesn't look like its symbol.
+   doesn't look like its symbol, nor a feed that doesn't reach back to the earliest date.
 7. An instrument gets its band unless one of the refusals really applies to it.
 8. Wherever a good file is cut, unless it's just after a line break, I get no bands.
 9. An instrument never gets a band while a stray action's symbol looks like its own, and never gets
-   `unmatched_action` otherwise. README.md defines both terms.
+   `unmatched_action` otherwise. In a dated day, only a stray that would be due for the instrument
+   counts. README.md defines the terms.
+10. A dated band takes in each of its instrument's actions from after its close up to the trading
+    date, exactly once, and no other action.
+11. Adding well-formed rows that a dated day leaves out changes nothing, so I can rerun a past day
+    from today's files.
+
+Rules 1 to 9 hold for dated and undated days alike.
 
 ## Other rules
 - A dividend on the day of a split is per old share, so it comes off the close first, and the split
@@ -27,7 +34,8 @@ None.
   a tick.
 - The adjusted reference picks the tier, and not the old close.
 - An instrument with an action that's listed twice is refused, since the feed can't say whether it
-  was sent again. List two equal dividends as their sum.
+  was sent again. List two equal dividends as their sum. In a dated day, the two have to be due, and
+  on one ex-date.
 - A price or a reference that's exactly at a threshold belongs to the step or tier that starts there.
 - Tick steps and tiers have to start at 0 and rise, and a step has to start at a multiple of its own
   tick. A table that doesn't is refused when it's built.
@@ -36,7 +44,8 @@ None.
 - `Band.reference` is rounded down to 8 places for display. The edges never use that rounding.
 - Several splits on one day multiply, and several dividends add up. Ratios are multiplied as they're
   written, so the product of a day's old shares, and of its new shares, each has to fit in an Int.
-- `rules.band` applies every action that it's given. Only a `Day` refuses a repeated one.
+  In a dated day, those products run over all of the due actions.
+- `rules.band` applies every action that it's given. Only a day refuses a repeated one.
 - A close that's listed twice with the same price counts once.
 - An action is matched to a close by its exact symbol, after the spaces and tabs around a CSV cell
   are dropped.
@@ -46,7 +55,17 @@ None.
 - Each CSV file needs its whole header, even on a day with no actions, so an empty file fails.
 - A file with no line break at its end is reported as cut off, and not for any bad row that it has.
   That includes an empty file, and one that stops inside a character. A lone CR isn't a line break.
-- A row that can't be understood fails the whole load, with its line number. That includes an unknown
-  action, a price that would need rounding, and a row that has both a ratio and an amount.
+- A row that can't be understood fails the whole load, with its line number. That includes a price
+  that would need rounding, a row that has both a ratio and an amount, and, in an undated day, an
+  unknown action. A row that a dated day would leave out still has to be understood.
+- A date's cell holds nothing but the date. One with a time, even midnight, fails the load.
+- A kind is matched exactly, so in a dated day `Split` is a kind that we can't adjust for.
+- A close of 0 is a price, so a dated day gives `no_value_left` for it, and doesn't look further back.
+- In a dated day, a stale or blank close still keeps its symbol's actions from being stray. A close
+  that's left out doesn't.
+- Within an ex-date, a band's actions are listed with the dividends first, smallest first, and then
+  the splits, by their new and then their old shares.
+- A new refusal goes at the end of `Refusal`, whatever its rank, so `Int(refusal)` stays the same for
+  the others.
 - A file that the disk is too slow to read is reported as `unreadable`, since the system only says
   that it's busy. A read that's canceled, or starts after its task's time is up, is `canceled`.
