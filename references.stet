@@ -1,4 +1,4 @@
-// Adjusts a close for the day's corporate actions, with no rounding.
+// Adjusts a close for corporate actions, with no rounding.
 
 import u128 { U128 }
 import ./prices { Price, Shares }
@@ -33,6 +33,59 @@ pub fn adjust(close: Price, actions: [Action]) -> Reference fails Refusal {
   before = multiply(actions.map(action => action.ratio().old_shares)) else fail :too_large
   after = multiply(actions.map(action => action.ratio().new_shares)) else fail :too_large
   Reference { numerator: u128.mul_wide(u64(left.units), u64(before)), denominator: after }
+}
+
+// Applies the actions one at a time, as they're listed, so a dividend after a split is per new
+// share. The caller has to put them in an order that doesn't depend on the feed's.
+pub fn adjust_in_turn(close: Price, actions: [Action]) -> Reference fails Refusal {
+  claim succeeds == every count in 0..=actions.size { is_sound(close, actions[..count]) }
+  claim if succeeds {
+    result.numerator.value() == value_in_turn(close, actions)
+      and result.denominator == shares_after(actions)
+  }
+
+  // The first action that goes wrong decides the refusal.
+  claim if fails refusal {
+    any count in 0..=actions.size { stops_at(close, actions, count, refusal) }
+  }
+
+  prove if close == 0 { stops_at(close, actions, 0, :no_value_left) }
+  if close == 0 { fail :no_value_left }
+  var value = U128 { low: u64(close.units) }, before: Shares = 1, after: Shares = 1
+  for at, action in actions {
+    invariant value.value() == value_in_turn(close, actions[..at])
+    invariant before == shares_before(actions[..at]) and after == shares_after(actions[..at])
+    invariant every count in 0..=at { is_sound(close, actions[..count]) }
+    invariant value.value() <= close.units * before
+
+    spec done = actions[..at + 1]
+    prove done[..at] == actions[..at]
+    prove shares_before(done) == before * old_side(action)
+    prove shares_after(done) == after * new_side(action)
+    prove if not is_sound(close, done) {
+      if value_in_turn(close, done) <= 0 {
+        stops_at(close, actions, at + 1, :no_value_left)
+      } else {
+        stops_at(close, actions, at + 1, :too_large)
+      }
+    }
+
+    match action {
+      :dividend(amount) => {
+        paid = u128.mul_wide(u64(amount.units), u64(after))
+        value = value.checked_sub(paid) else fail :no_value_left
+        if value == u128.zero { fail :no_value_left }
+      }
+      :split(split) => {
+        before = before.checked_mul(split.old_shares) else fail :too_large
+        after = after.checked_mul(split.new_shares) else fail :too_large
+        value = value.checked_mul(U128 { low: u64(split.old_shares) })
+          else panic("it's at most the close times the old shares, and each fits in an Int")
+      }
+    }
+  }
+
+  Reference { numerator: value, denominator: after }
 }
 
 // Returns none if the dividends leave nothing.
@@ -100,6 +153,34 @@ pub spec fn total_dividends(actions: [Action]) -> Int {
 pub spec fn shares_before(actions: [Action]) -> Int { product(actions.map(old_side)) }
 
 pub spec fn shares_after(actions: [Action]) -> Int { product(actions.map(new_side)) }
+
+// After each action in turn, a share is worth this many units, over `shares_after(actions)`.
+pub spec fn value_in_turn(close: Price, actions: [Action]) -> Int {
+  last = actions.last() else return close.units
+  earlier = actions[..actions.size - 1]
+  match last {
+    :dividend(amount) => value_in_turn(close, earlier) - amount.units * shares_after(earlier)
+    :split(split) => value_in_turn(close, earlier) * split.old_shares
+  }
+}
+
+// Whether these actions leave some value, and the shares that they multiply to fit.
+pub spec fn is_sound(close: Price, actions: [Action]) -> Bool {
+  value_in_turn(close, actions) > 0
+    and max(shares_before(actions), shares_after(actions)) <= Int.max_value()
+}
+
+// All is well until `count` actions have been applied, and then `refusal` says what's wrong.
+pub spec fn stops_at(close: Price, actions: [Action], count: Int, refusal: Refusal) -> Bool {
+  0 <= count <= actions.size
+    and (every fewer in 0..count { is_sound(close, actions[..fewer]) })
+    and not is_sound(close, actions[..count])
+    and if value_in_turn(close, actions[..count]) <= 0 {
+      refusal is :no_value_left
+    } else {
+      refusal is :too_large
+    }
+}
 
 // Whether a holder gets the same from both, however they're written.
 pub spec fn is_same_action(a: Action, b: Action) -> Bool {
