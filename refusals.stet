@@ -1,4 +1,5 @@
-// Why an instrument has no band. Its orders then need a person's decision.
+// Why an instrument has no band. Its orders then need a person's decision. The order here isn't
+// their rank: a new one goes last, so that the others keep their numbers.
 pub table Refusal    | message: Str {
   no_close           | "there's no closing price"
   conflicting_closes | "it's listed with different closing prices"
@@ -7,6 +8,7 @@ pub table Refusal    | message: Str {
   no_value_left      | "the close, less any dividends, isn't above 0"
   no_tick_in_band    | "no price on the tick grid is inside the band"
   too_large          | "the numbers are too large to work with exactly"
+  stale_close        | "its last closing price is from before the earliest date"
 }
 
 Refusal is Shown {

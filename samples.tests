@@ -1,5 +1,6 @@
 // Rules and actions for the other tests to share.
 
+import time { Date }
 import ./bands { Rules }
 import ./prices { Percent, Price, Shares }
 import ./references { Action, Split }
@@ -20,3 +21,7 @@ pub fn sample_rules() -> Rules {
 pub fn split(new_shares: Shares, old_shares: Shares) -> Action {
   :split(Split { new_shares, old_shares })
 }
+
+pub fn date(text: Str) -> Date { Date.parse(text) else panic("{text} isn't a date") }
+
+pub fn january(day: Int) -> Date { date("2027-01-{day.zero_pad(2)}") }

@@ -12,6 +12,7 @@ test refusal_text {
   :no_value_left      => "the close, less any dividends, isn't above 0"
   :no_tick_in_band    => "no price on the tick grid is inside the band"
   :too_large          => "the numbers are too large to work with exactly"
+  :stale_close        => "its last closing price is from before the earliest date"
 }
 
 fn grid_text(error: GridError) -> Text { "{error}" }
