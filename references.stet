@@ -128,7 +128,7 @@ pub fn has_repeat(actions: [Action]) -> Bool {
   Set.of(reduced).size < reduced.size
 }
 
-fn in_lowest_terms(action: Action) -> Action {
+pub fn in_lowest_terms(action: Action) -> Action {
   :split(split) = action else return action
   common = split.new_shares.gcd(split.old_shares)
   :split(Split { new_shares: split.new_shares / common, old_shares: split.old_shares / common })
@@ -237,7 +237,7 @@ proof fn factor_out(factors: [Int], at: Int) {
   if at < factors.size - 1 { factor_out(factors[..factors.size - 1], at) }
 }
 
-proof fn lowest_terms_are_unique(a: Action, b: Action) {
+pub proof fn lowest_terms_are_unique(a: Action, b: Action) {
   claim (in_lowest_terms(a) == in_lowest_terms(b)) == is_same_action(a, b)
 
   :split(x) = a else return

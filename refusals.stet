@@ -9,6 +9,7 @@ pub table Refusal    | message: Str {
   no_tick_in_band    | "no price on the tick grid is inside the band"
   too_large          | "the numbers are too large to work with exactly"
   stale_close        | "its last closing price is from before the earliest date"
+  unknown_action     | "it has a corporate action of a kind that can't be adjusted for"
 }
 
 Refusal is Shown {

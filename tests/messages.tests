@@ -13,6 +13,7 @@ test refusal_text {
   :no_tick_in_band    => "no price on the tick grid is inside the band"
   :too_large          => "the numbers are too large to work with exactly"
   :stale_close        => "its last closing price is from before the earliest date"
+  :unknown_action     => "it has a corporate action of a kind that can't be adjusted for"
 }
 
 fn grid_text(error: GridError) -> Text { "{error}" }
