@@ -50,6 +50,30 @@ pub fn Rules.band(self, close: Price, actions: [Action]) -> Band fails Refusal {
   @band_around(references.adjust(close, actions))
 }
 
+// Like `band`, but applies the actions one at a time, as they're listed.
+internal fn Rules.band_in_turn(self, close: Price, actions: [Action]) -> Band fails Refusal {
+  spec value = references.value_in_turn(close, actions)
+  spec shares = references.shares_after(actions)
+  spec is_adjustable = every count in 0..=actions.size {
+    references.is_sound(close, actions[..count])
+  }
+
+  claim if succeeds { is_adjustable and @is_band(result, value, shares) }
+
+  // It's only refused for a true reason.
+  claim succeeds or fails :no_value_left or fails :no_tick_in_band or fails :too_large
+  claim if fails refusal {
+    if is_adjustable {
+      (refusal is :no_tick_in_band and @has_no_tick(value, shares))
+        or (refusal is :too_large and @is_too_large(value, shares))
+    } else {
+      any count in 0..=actions.size { references.stops_at(close, actions, count, refusal) }
+    }
+  }
+
+  @band_around(references.adjust_in_turn(close, actions))
+}
+
 fn Rules.band_around(self, exact: Reference) -> Band fails Refusal {
   spec value = exact.numerator.value()
   spec shares = exact.denominator
@@ -113,7 +137,7 @@ spec fn Rules.is_tier(self, at: Int, value: Int, shares: Int) -> Bool {
 }
 
 // The band has its tier's percentage, and its edges are the outermost ticks in the unrounded band.
-spec fn Rules.is_band(self, band: Band, value: Int, shares: Int) -> Bool {
+internal spec fn Rules.is_band(self, band: Band, value: Int, shares: Int) -> Bool {
   band.reference.units * shares <= value < (band.reference.units + 1) * shares
     and (every at, tier in @tiers.rows {
       if @is_tier(at, value, shares) { band.percent == tier.percent }
