@@ -78,6 +78,9 @@ pub fn Day.new(rules: Rules, closes: [Close], actions: [CorporateAction]) -> Day
   Day { outcomes }
 }
 
+// For a dated day, which decides its own outcomes.
+internal fn Day.of(take outcomes: Map<Text, Outcome>) -> Day { Day { outcomes } }
+
 // The spelling key of each action's symbol that isn't in the closes.
 fn stray_keys(
   closes_by_symbol: Map<Text, List<Close>>,

@@ -8,12 +8,17 @@ must only panic explicitly
 import grants
 import ./bands
 import ./csv_formats
+import ./dated_days
 import ./days
+import ./due_actions
+import ./last_closes
 import ./prices
 import ./references
 import ./refusals
 import ./ticks
 import ./tiers
+import ./verdicts
+import ./windows
 
 pub type Price = prices.Price
 pub type Percent = prices.Percent
@@ -38,6 +43,15 @@ pub type Close = days.Close
 pub type CorporateAction = days.CorporateAction
 pub type Outcome = days.Outcome
 pub type Day = days.Day
+
+pub type Window = windows.Window
+pub type WindowError = windows.WindowError
+pub type DatedClose = last_closes.DatedClose
+pub type LastClose = last_closes.LastClose
+pub type DatedAction = due_actions.DatedAction
+pub type AppliedAction = due_actions.AppliedAction
+pub type Origin = verdicts.Origin
+pub type DatedDay = dated_days.DatedDay
 
 // Why a source couldn't be read in full. `invalid` holds a line number, and what's wrong there.
 pub type ReadProblem = missing | unreadable(Text) | invalid(Int, Text) | timed_out | canceled

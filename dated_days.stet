@@ -1,0 +1,138 @@
+// A whole market's bands for a trading date, from closes and actions of many dates.
+
+must not panic
+
+import ./bands { Band, Rules }
+import ./days { Day, Outcome }
+import ./due_actions { DatedAction }
+import ./last_closes { DatedClose }
+import ./refusals { Refusal }
+import ./strays { latest_stray }
+import ./verdicts { Origin, Verdict, judge }
+import ./windows { Window }
+
+// The outcomes are in a plain `Day`, so that an order check that takes one needs no change.
+// `origins` has each symbol that has a band.
+pub type DatedDay { pub readonly day: Day, pub readonly origins: Map<Text, Origin> }
+
+pub fn DatedDay.new(
+  rules: Rules,
+  window: Window,
+  closes: [DatedClose],
+  actions: [DatedAction],
+) -> DatedDay {
+  // The rows that are left out have no part in the day.
+  claim identical(
+    result,
+    from_kept_rows(rules, window, kept_closes(window, closes), kept_actions(window, actions)),
+  )
+
+  from_kept_rows(
+    rules,
+    window,
+    closes.filter(row => row.date < window.trading_date),
+    actions.filter(row => window.earliest_date < row.ex_date <= window.trading_date),
+  )
+}
+
+// Fails with `no_close` for a symbol that isn't among the outcomes.
+pub fn DatedDay.band(self, symbol: Str) -> Band fails Refusal {
+  claim if succeeds { @day.band(symbol) returns same and same == result }
+  claim if fails refusal { @day.band(symbol) fails same and same == refusal }
+
+  @day.band(symbol)
+}
+
+pub fn from_kept_rows(
+  rules: Rules,
+  window: Window,
+  closes: [DatedClose],
+  actions: [DatedAction],
+) -> DatedDay {
+  // Each symbol is judged on all of its own rows, and on the stray actions that look like it.
+  claim every symbol, found in result.day.outcomes {
+    verdict = judge(
+      rules,
+      window.earliest_date,
+      closes.filter(row => row.symbol == symbol),
+      actions.filter(row => row.symbol == symbol),
+      latest_stray(symbol, closes, actions),
+    )
+
+    is_recorded(verdict, found, result.origins.get(symbol))
+  }
+
+  claim every symbol, _ in result.origins { result.day.outcomes.has(symbol) }
+  claim every row in closes { result.day.outcomes.has(row.symbol) }
+  claim every row in actions { result.day.outcomes.has(row.symbol) }
+  claim every symbol, _ in result.day.outcomes {
+    closes.any(row => row.symbol == symbol) or actions.any(row => row.symbol == symbol)
+  }
+
+  closes_by_symbol = closes.group_by(row => row.symbol)
+  actions_by_symbol = actions.group_by(row => row.symbol)
+  stray_dates = strays.latest_dates(closes_by_symbol, actions)
+  prove strays.is_index(stray_dates, closes, actions)
+
+  var outcomes = Map<Text, Outcome>(), origins = Map<Text, Origin>()
+  for symbol, own_closes in closes_by_symbol {
+    invariant every done, _ in origins { outcomes.has(done) }
+    invariant every done, _ in outcomes { closes_by_symbol.has(done) and not _rest.has(done) }
+    invariant every row in closes { _rest.has(row.symbol) or outcomes.has(row.symbol) }
+
+    stray_date = strays.latest_like(stray_dates, symbol)
+    own_actions = actions_by_symbol.get(symbol) else []
+    prove own_closes == closes.filter(row => row.symbol == symbol)
+    prove own_actions == actions.filter(row => row.symbol == symbol)
+    prove stray_date == latest_stray(symbol, closes, actions) by {
+      strays.lookup_is_right(stray_dates, symbol, closes, actions)
+    }
+
+    match judge(rules, window.earliest_date, own_closes, own_actions, stray_date) {
+      :banded(band, origin) => {
+        outcomes[symbol] = :banded(band)
+        origins[symbol] = origin
+      }
+      :refused(refusal) => outcomes[symbol] = :refused(refusal)
+    }
+  }
+
+  // An action with no close may be a misspelled symbol, so it's reported.
+  for symbol, _ in actions_by_symbol {
+    invariant every row in closes { outcomes.has(row.symbol) }
+    invariant every done, _ in outcomes {
+      closes_by_symbol.has(done) or actions_by_symbol.has(done)
+    }
+
+    invariant every done, _ in origins { closes_by_symbol.has(done) }
+    invariant every row in actions { _rest.has(row.symbol) or outcomes.has(row.symbol) }
+
+    if not closes_by_symbol.has(symbol) {
+      // This is what `judge` says of a symbol with no closes.
+      prove closes.filter(row => row.symbol == symbol).size == 0
+      prove not origins.has(symbol)
+      outcomes[symbol] = :refused(:no_close)
+    }
+  }
+
+  DatedDay { day: Day.of(outcomes), origins }
+}
+
+// The claims are written in terms of these definitions.
+
+pub spec fn kept_closes(window: Window, closes: [DatedClose]) -> [DatedClose] {
+  closes.filter(row => not (row.date >= window.trading_date))
+}
+
+pub spec fn kept_actions(window: Window, actions: [DatedAction]) -> [DatedAction] {
+  actions.filter(
+    row => not (row.ex_date > window.trading_date or row.ex_date <= window.earliest_date)
+  )
+}
+
+pub spec fn is_recorded(verdict: Verdict, outcome: Outcome, origin: Origin?) -> Bool {
+  match verdict {
+    :banded(band, source) => outcome == :banded(band) and origin == source
+    :refused(refusal) => outcome == :refused(refusal) and origin is none
+  }
+}
