@@ -1,8 +1,11 @@
 // Reads the CSV forms of the price file and the action feed.
 
 import csv
+import time { Date }
 import unicode
 import ./days { Close, CorporateAction }
+import ./due_actions { DatedAction }
+import ./last_closes { DatedClose }
 import ./prices { Price, Shares }
 import ./references { Action, Split }
 
@@ -33,6 +36,18 @@ data ActionRow {
 
 ActionRow is csv.Csv
 
+// The CSV library would also take "2027-01-07 00:00:00" for a Date.
+type DateText = Text where Date.parse(it) is not none, "must be a real date, such as 2027-01-07"
+
+data DatedCloseRow { symbol: Symbol, date: DateText, close: Price? }
+DatedCloseRow is csv.Csv
+
+// The cells of a dated action that are read whatever its kind is.
+data DatedActionRow { symbol: Symbol, ex_date: DateText, action: FilledText }
+DatedActionRow is csv.Csv
+
+const trimmed = csv.RecordOptions { trim_cells: true }
+
 pub fn parse_closes(text: Str) -> List<Close> fails BadLine {
   claim if succeeds { result.size == row_count(text) }
   claim if succeeds { is_ended(text) }
@@ -48,6 +63,35 @@ pub fn parse_actions(text: Str) -> List<CorporateAction> fails BadLine {
   parse_rows<ActionRow>(text)
     .map(((line, row)) => CorporateAction { symbol: row.symbol, action: row.to_action(line) })
 }
+
+pub fn parse_dated_closes(text: Str) -> List<DatedClose> fails BadLine {
+  claim if succeeds { result.size == row_count(text) }
+  claim if succeeds { is_ended(text) }
+
+  read_rows(text, csv.column_names<DatedCloseRow>(), reader => {
+    row = reader.decode<DatedCloseRow>(trimmed)
+    DatedClose { symbol: row.symbol, date: to_date(row.date), price: row.close }
+  })
+}
+
+pub fn parse_dated_actions(text: Str) -> List<DatedAction> fails BadLine {
+  // A row of an unknown kind is kept too, since its instrument has to be refused if it's due.
+  claim if succeeds { result.size == row_count(text) }
+  claim if succeeds { is_ended(text) }
+
+  read_rows(text, csv.column_names<ActionRow>() + csv.column_names<DatedActionRow>(), reader => {
+    row = reader.decode<DatedActionRow>(trimmed)
+    action: Action? = if Kind.from_name(row.action) is none {
+      none
+    } else {
+      reader.decode<ActionRow>(trimmed).to_action(reader.line)
+    }
+
+    DatedAction { symbol: row.symbol, ex_date: to_date(row.ex_date), action }
+  })
+}
+
+fn to_date(text: DateText) -> Date { Date.parse(text) else panic("a DateText is a date") }
 
 // A cell that the action has no use for is refused, since it may be a second action.
 fn ActionRow.to_action(self, line: Int) -> Action fails BadLine {
@@ -82,15 +126,27 @@ fn parse_rows<Row: csv.Csv + Owned>(text: Str) -> List<(Int, Row)> fails BadLine
   claim if succeeds { result.size == row_count(text) }
   claim if succeeds { is_ended(text) }
 
+  read_rows(text, csv.column_names<Row>(), reader => (reader.line, reader.decode<Row>(trimmed)))
+}
+
+// Returns what `convert` makes of each row. The header has to have all of `columns`.
+fn read_rows<Row: Owned>(
+  text: Str,
+  columns: [Text],
+  convert: fn(csv.Reader) -> Row fails csv.RecordError | BadLine,
+) -> List<Row> fails BadLine {
+  claim if succeeds { result.size == row_count(text) }
+  claim if succeeds { is_ended(text) }
+
   // CSV doesn't ask for a last line break, but without one, 148.30 that's cut to 14 would be read.
   if not text.ends_with("\n") { fail cut_off(text) }
 
-  var rows = List<(Int, Row)>()
+  var rows = List<Row>()
   {
     var reader = csv.named_reader(text, ',')
 
     // Checked even if there are no rows, so that the wrong file isn't a day without actions.
-    for column in csv.column_names<Row>() {
+    for column in columns {
       if not reader.names.any(name => name.trim() == column) {
         fail BadLine { line: reader.line, reason: "there's no column called {column}" }
       }
@@ -99,7 +155,7 @@ fn parse_rows<Row: csv.Csv + Owned>(text: Str) -> List<(Int, Row)> fails BadLine
     while reader.next() {
       invariant rows.size + csv.table_of(reader.remaining(), ',').size == row_count(text)
 
-      rows.push((reader.line, reader.decode<Row>(csv.RecordOptions { trim_cells: true })))
+      rows.push(convert(reader))
     }
   } catch e {
     fail match e {

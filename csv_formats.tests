@@ -1,5 +1,5 @@
 import unicode
-import ./samples { split }
+import ./samples { january, split }
 
 const header = "symbol,action,new_shares,old_shares,amount\n"
 
@@ -154,4 +154,102 @@ test "any prices and ratios read back exactly" (closes: List<Price>, actions: Li
   })
 
   expect parse_actions("{header}{action_lines.join("")}").map(row => row.action) == actions
+}
+
+const dated_header = "ex_date,{header}"
+
+test "dated rows are read by column name, and a close may be blank" {
+  text =
+    "\u{feff}close, date, note, symbol\r\n41.37, 2027-01-05\t,, ACME\r\n,\"2027-01-06\",,NEW\r\n"
+  expect parse_dated_closes(text) == [
+    DatedClose { symbol: "ACME", date: january(5), price: 41.37 },
+    DatedClose { symbol: "NEW", date: january(6), price: none },
+  ]
+
+  rows = "2027-01-05,ACME, split ,3,2,\n 2027-01-06 ,BOLT,\tdividend,,,0.125\n"
+  expect parse_dated_actions("{dated_header}{rows}") == [
+    DatedAction { symbol: "ACME", ex_date: january(5), action: split(3, 2) },
+    DatedAction { symbol: "BOLT", ex_date: january(6), action: Action.dividend(0.125) },
+  ]
+}
+
+test "any date reads back exactly" (date: Date) {
+  expect parse_dated_closes("symbol,date,close\nACME,{date},1\n")[0].date == date
+  expect parse_dated_actions("{dated_header}{date},ACME,split,2,1,\n")[0].ex_date == date
+}
+
+test "a date has to be a real one, in just the form 2027-01-07" {
+  date = each(
+    "",
+    "2027-02-29",
+    "2027-13-01",
+    "2027-01-00",
+    "2027-1-7",
+    "27-01-07",
+    "07/01/2027",
+    "20270107",
+    "+2027-01-07",
+    "2027-01-07 00:00:00",
+    "2027-01-07T00:00:00Z",
+    "2027-01-07\u{a0}",
+  )
+
+  expect parse_dated_closes("symbol,date,close\nACME,{date},{each("1", "")}\n") fails BadLine {
+    line: 2,
+    reason: "date: must be a real date, such as 2027-01-07",
+  }
+
+  expect parse_dated_actions(
+    "{dated_header}{date},ACME,{each("split", "spinoff")},2,1,\n"
+  ) fails BadLine { line: 2, reason: "ex_date: must be a real date, such as 2027-01-07" }
+}
+
+test "each column of a dated file is needed, even if there are no rows" {
+  for column in ["symbol", "date", "close"] {
+    expect parse_dated_closes("symbol,date,close\n".replace(column, "other")) fails BadLine {
+      line: 1,
+      reason: "there's no column called {column}",
+    }
+  }
+
+  for column in ["symbol", "ex_date", "action", "new_shares", "old_shares", "amount"] {
+    expect parse_dated_actions(dated_header.replace(column, "other")) fails BadLine {
+      line: 1,
+      reason: "there's no column called {column}",
+    }
+  }
+}
+
+test "in a dated feed, another kind loads, and its shares and amount aren't read" {
+  kind = each("spinoff", "Split", "DIVIDEND", "split\u{a0}", "stock dividend")
+  cells = each(",,", "2,1,", "0,-1.5,n/a")
+  expect parse_dated_actions("{dated_header}2027-01-05,ACME,{kind},{cells}\n")
+    == [DatedAction { symbol: "ACME", ex_date: january(5), action: none }]
+}
+
+test "the other rules for rows still apply to a dated feed" {
+  row = each(
+    "BOLT,,2,1,",
+    "BOLT, \t,,,",
+    "BOLT,split,2,,",
+    "BOLT,split,0,1,",
+    "BOLT,split,2,1,n/a",
+    "BOLT,dividend,2,1,0.50",
+    "BOLT,dividend,,,0.000000001",
+    ",spinoff,,,",
+    "BOLT\u{200b},spinoff,,,",
+    "BOLT,spinoff",
+  )
+
+  text = "{dated_header}2027-01-05,ACME,spinoff,,,\n2027-01-05,{row}\n"
+  expect parse_dated_actions(text) fails BadLine { line: 3, .. }
+  expect parse_dated_actions("{dated_header}2027-01-05,A,dividend,,,0.8") fails BadLine {
+    line: 2,
+    ..,
+  }
+}
+
+test "the other rules for rows still apply to dated closes" {
+  row = each("BOLT,-1\n", "BOLT,n/a\n", "BOLT,1.000000001\n", " ,5\n", "B\u{a0},5\n", "BOLT,14")
+  expect parse_dated_closes("date,symbol,close\n2027-01-05,{row}") fails BadLine { line: 2, .. }
 }
