@@ -138,7 +138,77 @@ fn load_actions(path: Str) -> List<CorporateAction> {
   fail LoadError { path, problem }
 }
 
-// Provides both sources from CSV files. Paths are relative to `folder`, and can't leave it.
+// The two sources of a dated day. They're ports of their own, so that a provider of undated rows
+// needn't have dates. A provider returns all of its rows, and the day leaves out what it doesn't
+// need.
+pub port DatedActionFeed {
+  read_dated_actions(path: Str) readonly within forever
+    -> ok(List<DatedAction>) | failed(ReadProblem)
+}
+
+pub port DatedPriceFile {
+  read_dated_closes(path: Str) readonly within forever -> ok(List<DatedClose>) | failed(ReadProblem)
+}
+
+// Reads closes and actions of many dates, and sets each instrument's band for the trading date.
+pub fn load_dated(rules: Rules, window: Window, closes_path: Str, actions_path: Str) -> DatedDay
+    fails LoadError uses DatedActionFeed, DatedPriceFile {
+  claim if succeeds {
+    any DatedPriceFile.read_dated_closes(first_path) returned :ok(close_rows) {
+      any DatedActionFeed.read_dated_actions(second_path) returned :ok(action_rows) {
+        first_path == closes_path
+          and second_path == actions_path
+          and identical(result, DatedDay.new(rules, window, close_rows, action_rows))
+      }
+    }
+  }
+
+  // It only fails if a source was asked and gave no rows, and then it names that source's path.
+  claim if fails error {
+    (error.path == closes_path and gave_no_dated_closes(closes_path))
+      or (error.path == actions_path and gave_no_dated_actions(actions_path))
+  }
+
+  closes = load_dated_closes(closes_path)
+  actions = load_dated_actions(actions_path)
+  DatedDay.new(rules, window, closes, actions)
+}
+
+spec fn gave_no_dated_closes(path: Str) -> Bool {
+  DatedPriceFile.read_dated_closes(path) called
+    and not DatedPriceFile.read_dated_closes returned :ok(_)
+}
+
+spec fn gave_no_dated_actions(path: Str) -> Bool {
+  DatedActionFeed.read_dated_actions(path) called
+    and not DatedActionFeed.read_dated_actions returned :ok(_)
+}
+
+fn load_dated_closes(path: Str) -> List<DatedClose> {
+  problem: ReadProblem = match DatedPriceFile.read_dated_closes(path) {
+    :ok(closes) => return closes
+    :failed(reason) => reason
+    :timed_out => :timed_out
+    :canceled => :canceled
+    :malformed => :unreadable("the call to its provider broke")
+  }
+
+  fail LoadError { path, problem }
+}
+
+fn load_dated_actions(path: Str) -> List<DatedAction> {
+  problem: ReadProblem = match DatedActionFeed.read_dated_actions(path) {
+    :ok(actions) => return actions
+    :failed(reason) => reason
+    :timed_out => :timed_out
+    :canceled => :canceled
+    :malformed => :unreadable("the call to its provider broke")
+  }
+
+  fail LoadError { path, problem }
+}
+
+// Provides the sources from CSV files. Paths are relative to `folder`, and can't leave it.
 pub data CsvFolder { folder: grants.Readable }
 
 pub CsvFolder is PriceFile {

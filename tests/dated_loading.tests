@@ -1,0 +1,90 @@
+// These see only what a user's tests would.
+
+import price_bands { DatedActionFeed, DatedDay, DatedPriceFile, LoadError, Price, Window }
+import sim
+import tasks
+import ../samples { date, january, sample_rules }
+
+with price_bands
+
+fn load() -> DatedDay {
+  window = Window.new(trading_date: january(7), earliest_date: date("2026-12-29"))
+  price_bands.load_dated(sample_rules(), window, "closes.csv", "actions.csv")
+}
+
+test "a dated day is loaded from the two paths that were named" {
+  expect load().day.outcomes.is_empty()
+  expect DatedPriceFile.read_dated_closes.calls[0].args.path == "closes.csv"
+  expect DatedActionFeed.read_dated_actions.calls[0].args.path == "actions.csv"
+}
+
+test "an instrument that last traded before its ex-dates is adjusted, from the fakes" {
+  (split_day, dividend_day, lower, upper): (Int, Int, Price, Price) =
+    each((5, 7, 41.40, 50.60), (7, 5, 43.20, 52.80), (5, 5, 43.20, 52.80))
+
+  DatedPriceFile.set_close("THIN", january(4), 100)
+  DatedPriceFile.set_close("THIN", january(5), none)
+  DatedPriceFile.set_close("THIN", january(6), none)
+  DatedActionFeed.add_split("THIN", january(split_day), new_shares: 2, old_shares: 1)
+  DatedActionFeed.add_dividend("THIN", january(dividend_day), 4)
+  band = load().band("THIN")
+  expect band.lower == lower and band.upper == upper
+}
+
+test "the fake price file replaces only the close of that symbol and date" {
+  DatedPriceFile.set_close("ACME", january(6), 100)
+  DatedPriceFile.set_close("BOLT", january(6), 70)
+  DatedPriceFile.set_close("ACME", january(6), 80)
+  DatedPriceFile.set_close("ACME", january(5), 90)
+  expect load().band("ACME").reference == 80 and load().band("BOLT").reference == 70
+}
+
+test "the fake feed can bring about a repeated or an unknown action" {
+  DatedPriceFile.set_close("ACME", january(6), 100)
+  for _ in 0..2 { DatedActionFeed.add_dividend("ACME", january(7), 4) }
+  expect load().band("ACME") fails :repeated_action
+
+  DatedActionFeed.add_unknown("ACME", january(7))
+  expect load().band("ACME") fails :unknown_action
+}
+
+test "tasks that fill the dated fakes and load from them at the same time lose no rows" {
+  references = simulate(only: [], () => tasks.map(["ACME", "BOLT", "CALM"], symbol => {
+    DatedPriceFile.set_close(symbol, january(6), 100)
+    DatedActionFeed.add_dividend(symbol, january(7), 4)
+    load().band(symbol).reference
+  }))
+
+  expect references == [96, 96, 96] and load().origins.size == 3
+}
+
+fn failure_message() -> Text {
+  _ = load() catch LoadError(e) { return "{e}" }
+  "loaded"
+}
+
+test "there are no bands without the dated price file, and its reason is passed on" {
+  (answer, message): (DatedPriceFile.read_dated_closes, Text) = each(
+    (:failed(:missing), "closes.csv is missing"),
+    (:failed(:invalid(7, "bad")), "closes.csv, line 7: bad"),
+    (:timed_out, "reading closes.csv timed out"),
+    (:canceled, "reading closes.csv was canceled"),
+    (:malformed, "closes.csv can't be read: the call to its provider broke"),
+  )
+
+  DatedPriceFile.read_dated_closes.answer_next(answer)
+  expect failure_message() == message
+}
+
+test "there are no bands without the dated feed, and its reason is passed on" {
+  (answer, message): (DatedActionFeed.read_dated_actions, Text) = each(
+    (:failed(:missing), "actions.csv is missing"),
+    (:failed(:invalid(7, "bad")), "actions.csv, line 7: bad"),
+    (:timed_out, "reading actions.csv timed out"),
+    (:canceled, "reading actions.csv was canceled"),
+    (:malformed, "actions.csv can't be read: the call to its provider broke"),
+  )
+
+  DatedActionFeed.read_dated_actions.answer_next(answer)
+  expect failure_message() == message
+}
