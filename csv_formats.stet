@@ -135,6 +135,9 @@ fn read_rows<Row: Owned>(
   columns: [Text],
   convert: fn(csv.Reader) -> Row fails csv.RecordError | BadLine,
 ) -> List<Row> fails BadLine {
+  // Looking for a column is what refuses a text that has no header.
+  proved require not columns.is_empty()
+
   claim if succeeds { result.size == row_count(text) }
   claim if succeeds { is_ended(text) }
 
@@ -151,6 +154,9 @@ fn read_rows<Row: Owned>(
         fail BadLine { line: reader.line, reason: "there's no column called {column}" }
       }
     }
+
+    // So there was a header.
+    prove reader.names.any(name => name.trim() == columns[0])
 
     while reader.next() {
       invariant rows.size + csv.table_of(reader.remaining(), ',').size == row_count(text)
