@@ -261,6 +261,58 @@ pub CsvFolder is ActionFeed {
   }
 }
 
+pub CsvFolder is DatedPriceFile {
+  fn read_dated_closes(self, path: Str) -> DatedPriceFile.read_dated_closes uses files.read {
+    // Rows only come from the whole text of the file that was named.
+    claim if result is :ok(rows) {
+      any grants.Readable.read(_, name, _) returned whole {
+        name == path
+          and whole.utf8() is some(contents)
+          and csv_formats.parse_dated_closes(contents) returns parsed
+          and parsed == rows
+      }
+    }
+
+    // It only fails if the read does, or the file isn't text, or the text is refused.
+    claim grants.Readable.read(name: path) called
+    claim every grants.Readable.read returned whole {
+      if whole.utf8() is some(contents) {
+        result is :ok(_) or csv_formats.parse_dated_closes(contents) fails _
+      }
+    }
+
+    text = @read_text(path) catch problem { return :failed(problem) }
+    :ok(csv_formats.parse_dated_closes(text) catch e { return :failed(:invalid(e.line, e.reason)) })
+  }
+}
+
+pub CsvFolder is DatedActionFeed {
+  fn read_dated_actions(self, path: Str) -> DatedActionFeed.read_dated_actions uses files.read {
+    // A read that fails in any way is never taken for a feed without actions.
+    claim if result is :ok(rows) {
+      any grants.Readable.read(_, name, _) returned whole {
+        name == path
+          and whole.utf8() is some(contents)
+          and csv_formats.parse_dated_actions(contents) returns parsed
+          and parsed == rows
+      }
+    }
+
+    // It only fails if the read does, or the file isn't text, or the text is refused.
+    claim grants.Readable.read(name: path) called
+    claim every grants.Readable.read returned whole {
+      if whole.utf8() is some(contents) {
+        result is :ok(_) or csv_formats.parse_dated_actions(contents) fails _
+      }
+    }
+
+    text = @read_text(path) catch problem { return :failed(problem) }
+    :ok(csv_formats.parse_dated_actions(text) catch e {
+      return :failed(:invalid(e.line, e.reason))
+    })
+  }
+}
+
 fn CsvFolder.read_text(self, path: Str) -> Text fails ReadProblem {
   bytes = @folder.read(path) catch e {
     match e.reason {

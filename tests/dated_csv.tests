@@ -1,0 +1,196 @@
+// Dated days from CSV files, under README.md's rules.
+
+import grants
+import price_bands {
+  ActionFeed, AppliedAction, CsvFolder, DatedActionFeed, DatedDay, DatedPriceFile, LastClose,
+  LoadError, Price, PriceFile, ReadProblem, Rules, Window, WindowError,
+}
+import sim
+import system { FakeDisk }
+import ../samples { date, january, rules_of, split }
+
+with Fs, Disk, FileInfo, FileControl = FakeDisk.new()
+
+const feed_header = "symbol,ex_date,action,new_shares,old_shares,amount"
+
+fn rules() -> Rules { rules_of([(0, 0.01), (100, 0.05)], [(0, 20), (3, 10)]) }
+
+fn write_files(closes: [Str], actions: [Str]) {
+  Fs.write_file("data/closes.csv", "symbol,date,close\n{closes.join("\n")}\n")
+  Fs.write_file("data/actions.csv", "{feed_header}\n{actions.join("\n")}\n")
+}
+
+fn load(trading_date: Str = "2027-01-07", earliest_date: Str = "2026-12-29") -> DatedDay {
+  window = Window.new(date(trading_date), date(earliest_date))
+  with DatedPriceFile, DatedActionFeed = CsvFolder { folder: grants.readable("data") } {
+    price_bands.load_dated(rules(), window, "closes.csv", "actions.csv")
+  }
+}
+
+fn describe(dated: DatedDay) -> List<Text> {
+  dated.day.outcomes.map((symbol, outcome) => match outcome {
+    :banded(band) => "{symbol}: {short(band.lower)} to {short(band.upper)}"
+    :refused(refusal) => "{symbol}: {refusal.name}"
+  })
+}
+
+fn short(price: Price) -> Text { price.text().without_trailing_zeros() }
+
+fn outcomes_of(closes: [Str], actions: [Str]) -> List<Text> {
+  write_files(closes, actions)
+  describe(load())
+}
+
+test "the same files give each trading date its own band, and say what it came from" {
+  write_files(
+    ["ACME,2027-01-05,140", "ACME,2027-01-06,148.30", "ACME,2027-01-07,99"],
+    [
+      "ACME,2027-01-06,dividend,,,5",
+      "ACME,2027-01-07,split,3,2,",
+      "ACME,2027-01-07,dividend,,,0.85",
+      "ACME,2027-03-01,split,2,1,",
+    ],
+  )
+
+  expect describe(load()) == ["ACME: 88.47 to 108.1"]
+  origin = load().origins["ACME"]
+  expect origin.close == LastClose { date: january(6), price: 148.30 }
+  expect origin.actions == [
+    AppliedAction { ex_date: january(7), action: :dividend(0.85) },
+    AppliedAction { ex_date: january(7), action: split(3, 2) },
+  ]
+
+  expect describe(load("2027-01-06")) == ["ACME: 121.5 to 148.5"]
+  expect describe(load("2027-01-08")) == ["ACME: 89.1 to 108.9"]
+  expect load("2027-01-08").origins["ACME"].actions == []
+}
+
+test "an instrument that last traded before its ex-dates is adjusted for each in turn" {
+  (split_day, dividend_day, outcome) = each(
+    ("05", "07", "THIN: 41.4 to 50.6"),
+    ("07", "05", "THIN: 43.2 to 52.8"),
+    ("05", "05", "THIN: 43.2 to 52.8"),
+  )
+
+  closes = ["THIN,2027-01-04,100", "THIN,2027-01-05,", "THIN,2027-01-06,"]
+  actions = ["THIN,2027-01-{split_day},split,2,1,", "THIN,2027-01-{dividend_day},dividend,,,4"]
+  expect outcomes_of(closes, actions) == [outcome]
+}
+
+test "nothing is rounded between ex-dates" {
+  closes = ["TRI,2027-01-04,10"]
+  (first, last) = ("TRI,2027-01-05,split,3,1,", "TRI,2027-01-07,split,1,3,")
+  expect outcomes_of(closes, [first, "TRI,2027-01-06,dividend,,,1", last]) == ["TRI: 6.3 to 7.7"]
+  expect load().band("TRI").reference == 7
+  expect outcomes_of(closes, [first, "TRI,2027-01-06,dividend,,,4", last]) == ["TRI: no_value_left"]
+}
+
+test "two equal dividends are only a repeat if they're due on one ex-date" {
+  (first, second, outcome) = each(
+    ("05", "06", "REP: 43.2 to 52.8"),
+    ("06", "06", "REP: repeated_action"),
+    ("04", "04", "REP: 45 to 55"),
+  )
+
+  actions = ["REP,2027-01-{first},dividend,,,1", "REP,2027-01-{second},dividend,,,1"]
+  expect outcomes_of(["REP,2027-01-04,50"], actions) == [outcome]
+}
+
+test "the close is the latest price from the earliest date up to the day before trading" {
+  closes = [
+    "OLD,2026-12-28,10",
+    "EDGE,2026-12-29,10",
+    "FIX,2027-01-05,10",
+    "FIX,2027-01-05,11",
+    "FIX,2027-01-06,12",
+    "DUP,2027-01-05,9",
+    "DUP,2027-01-06,10",
+    "DUP,2027-01-06,",
+    "NEW,2027-01-07,10",
+  ]
+
+  expect outcomes_of(closes, [])
+    == ["OLD: stale_close", "EDGE: 9 to 11", "FIX: 10.8 to 13.2", "DUP: conflicting_closes"]
+  expect load().band("NEW") fails :no_close
+}
+
+test "a stray action only refuses an instrument that it would be due for" {
+  closes = ["BRK.B,2027-01-06,100"]
+  expect outcomes_of(closes, ["BRK-B,2027-01-07,split,2,1,"])
+    == ["BRK.B: unmatched_action", "BRK-B: no_close"]
+  expect outcomes_of(closes, ["BRK-B,2027-01-06,split,2,1,"])
+    == ["BRK.B: 90 to 110", "BRK-B: no_close"]
+  expect outcomes_of(closes, ["BRK-B,{each("2027-01-08", "2026-12-29")},split,2,1,"])
+    == ["BRK.B: 90 to 110"]
+}
+
+test "a kind that can't be adjusted for only refuses its own instrument, and only if it's due" {
+  closes = ["PAR,2027-01-06,100", "OTH,2027-01-06,100"]
+  expect outcomes_of(closes, ["PAR,2027-01-07,spinoff,,,n/a"])
+    == ["PAR: unknown_action", "OTH: 90 to 110"]
+  expect outcomes_of(closes, ["par,2027-01-07,spinoff,,,n/a"])
+    == ["PAR: unmatched_action", "OTH: 90 to 110", "par: no_close"]
+  expect outcomes_of(closes, ["PAR,{each("2027-01-06", "2027-03-01")},spinoff,,,n/a"])
+    == ["PAR: 90 to 110", "OTH: 90 to 110"]
+}
+
+test "an undated load still fails for a kind that can't be adjusted for" {
+  write_files(["PAR,2027-01-06,100", "OTH,2027-01-06,100"], ["PAR,2027-01-07,spinoff,,,n/a"])
+  with PriceFile, ActionFeed = CsvFolder { folder: grants.readable("data") } {
+    expect price_bands.load(rules(), "closes.csv", "actions.csv") fails LoadError {
+      path: "actions.csv",
+      problem: :invalid(2, _),
+    }
+  }
+}
+
+test "a bad date or a missing column fails the load, with its file and line" {
+  ex_date = each("2027-02-30", "07/01/2027", "2027-1-7", "")
+  write_files(["ACME,2027-01-06,100"], ["ACME,{ex_date},split,2,1,"])
+  expect load() fails LoadError { path: "actions.csv", problem: :invalid(2, _) }
+
+  Fs.write_file("data/closes.csv", "symbol,close\nACME,100\n")
+  expect load() fails LoadError { path: "closes.csv", problem: :invalid(1, _) }
+}
+
+test "there are no bands unless the earliest date comes first" {
+  write_files(["ACME,2027-01-06,100"], [])
+  expect load("2027-01-07", "2027-01-07") fails WindowError { .. }
+}
+
+test "a row that would be left out still has to be well formed" {
+  write_files(["ACME,2027-01-06,100"], ["ACME,2027-03-01,split,2,,"])
+  expect load() fails LoadError { path: "actions.csv", problem: :invalid(2, _) }
+  write_files(["ACME,2027-01-06,100", "ACME,2027-01-07,n/a"], [])
+  expect load() fails LoadError { path: "closes.csv", problem: :invalid(3, _) }
+}
+
+test "wherever a dated file is cut, unless it's just after a line break, there are no bands" {
+  write_files(["ÅF,2027-01-06,148.30"], ["ÅF,2027-01-07,dividend,,,0.85"])
+  path = each("closes.csv", "actions.csv")
+  whole = Fs.files["data/{path}"]
+  for size in 0..whole.size {
+    if whole[..size].ends_with("\n") { continue }
+    Fs.write_file("data/{path}", whole[..size])
+    expect load() fails LoadError { path, problem: :invalid(_, _) }
+  }
+}
+
+test "whatever the disk does, a dated band that's given was adjusted" {
+  write_files(["ACME,2027-01-04,100"], ["ACME,2027-01-05,split,2,1,"])
+  simulate(() => {
+    dated = load() catch LoadError(_) { return }
+    expect dated.band("ACME").reference == 50
+  })
+}
+
+test "a dated file that wasn't read is never taken for an empty one" {
+  write_files(["ACME,2027-01-06,100"], [])
+  path = each("closes.csv", "actions.csv")
+  if path == "actions.csv" { Fs.read.answer_next(:ok(Fs.files["data/closes.csv"])) }
+  (answer, problem): (Fs.read, ReadProblem) =
+    each((:canceled, :canceled), (:failed(:missing), :missing))
+
+  Fs.read.answer_next(answer)
+  expect load() fails LoadError { path, problem }
+}
