@@ -51,15 +51,15 @@ pub fn from_kept_rows(
 ) -> DatedDay {
   // Each symbol is judged on all of its own rows, and on the stray actions that look like it.
   claim every symbol, found in result.day.outcomes {
-    verdict = judge(
-      rules,
-      window.earliest_date,
-      closes.filter(row => row.symbol == symbol),
-      actions.filter(row => row.symbol == symbol),
-      latest_stray(symbol, closes, actions),
-    )
-
-    is_recorded(verdict, found, result.origins.get(symbol))
+    own_closes = closes.filter(row => row.symbol == symbol)
+    own_actions = actions.filter(row => row.symbol == symbol)
+    stray_date = latest_stray(symbol, closes, actions)
+    judge(rules, window.earliest_date, own_closes, own_actions, stray_date) returns _
+      and is_recorded(
+        judge(rules, window.earliest_date, own_closes, own_actions, stray_date),
+        found,
+        result.origins.get(symbol),
+      )
   }
 
   claim every symbol, _ in result.origins { result.day.outcomes.has(symbol) }

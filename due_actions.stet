@@ -86,3 +86,45 @@ pub spec fn is_any_repeated(actions: [AppliedAction]) -> Bool {
 spec fn is_repeat(a: AppliedAction, b: AppliedAction) -> Bool {
   a.ex_date == b.ex_date and references.is_same_action(a.action, b.action)
 }
+
+// However the feed is ordered, an instrument gets the same list or the same refusal.
+pub proof fn order_is_ignored(close_date: Date, a: [DatedAction], b: [DatedAction]) {
+  require is_permutation(a, b)
+
+  claim if due_after(a, close_date) returns due {
+    due_after(b, close_date) returns same and same == due
+  }
+
+  claim if due_after(a, close_date) fails refusal {
+    due_after(b, close_date) fails same and same == refusal
+  }
+
+  known_a = known_after(a, close_date)
+  known_b = known_after(b, close_date)
+  prove every applied in known_a + known_b {
+    known_a.count_of(applied) == known_b.count_of(applied)
+  } by {
+    each_row_counts_once(a, close_date, applied)
+    each_row_counts_once(b, close_date, applied)
+  }
+
+  prove is_permutation(known_a, known_b)
+  prove is_any_repeated(known_a) == is_any_repeated(known_b)
+  sorts_agree(known_a, known_b)
+}
+
+proof fn sorts_agree(a: [AppliedAction], b: [AppliedAction]) {
+  require is_permutation(a, b)
+
+  claim a.sorted_by(turn) == b.sorted_by(turn)
+
+  permutation_sorted(a.sorted_by(turn), b.sorted_by(turn), (x, y) => turn(x) < turn(y))
+}
+
+pub proof fn each_row_counts_once(rows: [DatedAction], close_date: Date, applied: AppliedAction) {
+  claim known_after(rows, close_date).count_of(applied) == rows.count(
+    row => row.ex_date > close_date
+      and row.ex_date == applied.ex_date
+      and row.action == applied.action
+  )
+}
