@@ -1,13 +1,204 @@
 // The laws of a dated day that span several calls. This file is only here for its proofs.
 
 import time { Date }
-import ./bands { Band, Rules }
+import ./bands { Rules }
 import ./dated_days { DatedDay, from_kept_rows, kept_actions, kept_closes }
 import ./due_actions { AppliedAction, DatedAction, due_after, known_after }
-import ./last_closes { DatedClose, last_close }
+import ./last_closes { DatedClose, LastClose, last_close }
+import ./spellings
 import ./strays { latest_stray }
 import ./verdicts { Origin, judge }
 import ./windows { Window }
+
+// What the band that an order is checked against came from, in terms of the whole files.
+pub proof fn band_is_adjusted_from_its_close(
+  rules: Rules,
+  window: Window,
+  closes: [DatedClose],
+  feed: [DatedAction],
+  symbol: Text,
+) {
+  claim if DatedDay.new(rules, window, closes, feed) returns dated
+      and dated.band(symbol) returns band {
+    dated.origins.get(symbol) is some(origin)
+      and verdicts.is_band_of(rules, band, origin)
+      and due_actions.is_in_turn(origin.actions)
+      and is_the_right_close(origin.close, window, closes, symbol)
+      and has_just_the_due_actions(origin, window, feed, symbol)
+      and has_no_due_stray(origin.close, window, closes, feed, symbol)
+  }
+
+  if DatedDay.new(rules, window, closes, feed) returns dated and dated.band(symbol) returns band {
+    kept = kept_closes(window, closes)
+    kept_feed = kept_actions(window, feed)
+    own_closes = kept.filter(row => row.symbol == symbol)
+    own_rows = kept_feed.filter(row => row.symbol == symbol)
+    stray_date = latest_stray(symbol, kept, kept_feed)
+    prove dated.day.outcomes.get(symbol) == :banded(band)
+    prove dated.origins.has(symbol)
+    origin = dated.origins[symbol]
+    prove judge(rules, window.earliest_date, own_closes, own_rows, stray_date) returns _
+    prove judge(rules, window.earliest_date, own_closes, own_rows, stray_date)
+      == :banded(band, origin)
+    close_is_right(origin.close, window, closes, symbol)
+    actions_are_right(origin, window, feed, symbol)
+    no_stray_is_due(origin.close, window, closes, feed, symbol)
+  }
+}
+
+// These three are worded from the whole files, so that a slip in what's left out fails a proof.
+
+// It's the symbol's own, it's recent, and there's no other price from then until the trading date.
+spec fn is_the_right_close(
+  close: LastClose,
+  window: Window,
+  closes: [DatedClose],
+  symbol: Text,
+) -> Bool {
+  opaque
+
+  window.earliest_date <= close.date < window.trading_date
+    and (any row in closes { row.symbol == symbol and row.date == close.date })
+    and every row in closes {
+      if row.symbol == symbol and close.date <= row.date < window.trading_date {
+        if row.date == close.date { row.price == close.price } else { row.price is none }
+      }
+    }
+}
+
+// Each of the symbol's actions from after the close up to the trading date is applied exactly once,
+// and no other is.
+spec fn has_just_the_due_actions(
+  origin: Origin,
+  window: Window,
+  feed: [DatedAction],
+  symbol: Text,
+) -> Bool {
+  opaque
+
+  (every row in feed {
+    if row.symbol == symbol and origin.close.date < row.ex_date <= window.trading_date {
+      row.action is some(action)
+        and origin.actions.count_of(AppliedAction { ex_date: row.ex_date, action }) == 1
+    }
+  })
+    and every applied in origin.actions {
+      origin.close.date < applied.ex_date <= window.trading_date and any row in feed {
+        row.symbol == symbol and row.ex_date == applied.ex_date and row.action == applied.action
+      }
+    }
+}
+
+// Any action of those dates whose symbol looks the same belongs to an instrument that's listed.
+spec fn has_no_due_stray(
+  close: LastClose,
+  window: Window,
+  closes: [DatedClose],
+  feed: [DatedAction],
+  symbol: Text,
+) -> Bool {
+  opaque
+
+  every row in feed {
+    if spellings.look_alike(row.symbol, symbol)
+        and close.date < row.ex_date <= window.trading_date {
+      any listed in closes {
+        listed.symbol == row.symbol and listed.date < window.trading_date
+      }
+    }
+  }
+}
+
+proof fn close_is_right(close: LastClose, window: Window, closes: [DatedClose], symbol: Text) {
+  spec own_closes = kept_closes(window, closes).filter(row => row.symbol == symbol)
+
+  require close.date >= window.earliest_date, last_closes.is_last_close(close, own_closes)
+
+  claim is_the_right_close(close, window, closes, symbol)
+}
+
+proof fn actions_are_right(origin: Origin, window: Window, feed: [DatedAction], symbol: Text) {
+  spec own_rows = kept_actions(window, feed).filter(row => row.symbol == symbol)
+  spec known = known_after(own_rows, origin.close.date)
+
+  require origin.close.date >= window.earliest_date
+  require every row in own_rows { row.ex_date <= origin.close.date or row.action is not none }
+  require is_permutation(origin.actions, known), not due_actions.is_any_repeated(known)
+
+  claim has_just_the_due_actions(origin, window, feed, symbol)
+
+  applied_are_the_due_rows(own_rows, origin.close.date, origin.actions)
+  prove every row in feed {
+    if row.symbol == symbol and origin.close.date < row.ex_date <= window.trading_date {
+      own_rows.has(row)
+    }
+  }
+
+  prove every row in own_rows {
+    feed.has(row) and row.symbol == symbol and row.ex_date <= window.trading_date
+  }
+}
+
+proof fn applied_are_the_due_rows(rows: [DatedAction], close_date: Date, due: [AppliedAction]) {
+  spec known = known_after(rows, close_date)
+
+  require is_permutation(due, known), not due_actions.is_any_repeated(known)
+
+  claim every row in rows {
+    if row.ex_date > close_date and row.action is some(action) {
+      due.count_of(AppliedAction { ex_date: row.ex_date, action }) == 1
+    }
+  }
+
+  claim every applied in due {
+    applied.ex_date > close_date and any row in rows {
+      row.ex_date == applied.ex_date and row.action == applied.action
+    }
+  }
+
+  prove every row in rows {
+    if row.ex_date > close_date and row.action is some(action) {
+      known.has(AppliedAction { ex_date: row.ex_date, action })
+    }
+  }
+
+  prove every applied in known { due.count_of(applied) == 1 } by {
+    unrepeated_are_distinct(known, applied)
+  }
+}
+
+proof fn unrepeated_are_distinct(actions: [AppliedAction], applied: AppliedAction) {
+  require not due_actions.is_any_repeated(actions)
+
+  claim actions.count_of(applied) <= 1
+
+  prove every i, action in actions {
+    every j in 0..i { actions[j] != action }
+  }
+}
+
+proof fn no_stray_is_due(
+  close: LastClose,
+  window: Window,
+  closes: [DatedClose],
+  feed: [DatedAction],
+  symbol: Text,
+) {
+  spec kept = kept_closes(window, closes)
+  spec kept_feed = kept_actions(window, feed)
+
+  require close.date >= window.earliest_date
+  require kept_feed.size <= Size.max_items()
+  require not (latest_stray(symbol, kept, kept_feed) is some(date) and date > close.date)
+
+  claim has_no_due_stray(close, window, closes, feed, symbol)
+
+  prove every row in feed {
+    if close.date < row.ex_date <= window.trading_date { kept_feed.has(row) }
+  }
+
+  prove every row in kept { closes.has(row) and row.date < window.trading_date }
+}
 
 // Files that differ only in rows that are left out give the very same day.
 pub proof fn left_out_rows_are_ignored(

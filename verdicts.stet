@@ -30,6 +30,7 @@ pub fn judge(
       and not is_due(stray_date, origin.close)
       and (every row in rows { row.ex_date <= origin.close.date or row.action is not none })
       and is_permutation(origin.actions, due_actions.known_after(rows, origin.close.date))
+      and not due_actions.is_any_repeated(due_actions.known_after(rows, origin.close.date))
       and due_actions.is_in_turn(origin.actions)
       and is_band_of(rules, band, origin)
   }
