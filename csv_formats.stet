@@ -37,13 +37,23 @@ data ActionRow {
 ActionRow is csv.Csv
 
 // The CSV library would also take "2027-01-07 00:00:00" for a Date.
-type DateText = Text where Date.parse(it) is not none, "must be a real date, such as 2027-01-07"
+data DateCell { value: Date }
 
-data DatedCloseRow { symbol: Symbol, date: DateText, close: Price? }
+DateCell is Shown {
+  fn text(self) -> Text { "{@value}" }
+}
+
+DateCell is FromText {
+  misfit = "must be a real date, such as 2027-01-07"
+
+  fn read(text: Str) -> DateCell? { DateCell { value: try Date.parse(text) } }
+}
+
+data DatedCloseRow { symbol: Symbol, date: DateCell, close: Price? }
 DatedCloseRow is csv.Csv
 
 // The cells of a dated action that are read whatever its kind is.
-data DatedActionRow { symbol: Symbol, ex_date: DateText, action: FilledText }
+data DatedActionRow { symbol: Symbol, ex_date: DateCell, action: FilledText }
 DatedActionRow is csv.Csv
 
 const trimmed = csv.RecordOptions { trim_cells: true }
@@ -70,7 +80,7 @@ pub fn parse_dated_closes(text: Str) -> List<DatedClose> fails BadLine {
 
   read_rows(text, csv.column_names<DatedCloseRow>(), reader => {
     row = reader.decode<DatedCloseRow>(trimmed)
-    DatedClose { symbol: row.symbol, date: to_date(row.date), price: row.close }
+    DatedClose { symbol: row.symbol, date: row.date.value, price: row.close }
   })
 }
 
@@ -87,11 +97,9 @@ pub fn parse_dated_actions(text: Str) -> List<DatedAction> fails BadLine {
       reader.decode<ActionRow>(trimmed).to_action(reader.line)
     }
 
-    DatedAction { symbol: row.symbol, ex_date: to_date(row.ex_date), action }
+    DatedAction { symbol: row.symbol, ex_date: row.ex_date.value, action }
   })
 }
-
-fn to_date(text: DateText) -> Date { Date.parse(text) else panic("a DateText is a date") }
 
 // A cell that the action has no use for is refused, since it may be a second action.
 fn ActionRow.to_action(self, line: Int) -> Action fails BadLine {
