@@ -1,6 +1,7 @@
 // The laws that span several calls. This file is only here for its proofs.
 
 import ./bands { Band, Rules }
+import ./dated_laws  // Importing them here ships them with the package.
 import ./days { Close, CorporateAction, Day, judge, looks_like_a_stray, outcome }
 import ./prices { Price }
 import ./references { Action }
