@@ -1,7 +1,10 @@
 # Notes
 
 ## Open questions
-None.
+- Should an old close keep a spelling listed? Say `BRK-B` has closes from months ago, `BRK.B` has
+  yesterday's, and a split comes for `BRK-B`. The ticket leaves no old close out, so the split isn't
+  stray: `BRK-B` gets `stale_close`, and `BRK.B` gets an unadjusted band. If they're one renamed
+  instrument, that band is wrong. For now they count as two, as look-alikes with closes always have.
 
 ## Rules that must always hold
 1. Every band edge is a price that I can trade at: it's on the tick grid that applies at that price.
@@ -60,12 +63,13 @@ Rules 1 to 9 hold for dated and undated days alike.
   unknown action. A row that a dated day would leave out still has to be understood.
 - A date's cell holds nothing but the date. One with a time, even midnight, fails the load.
 - A kind is matched exactly, so in a dated day `Split` is a kind that we can't adjust for.
-- A close of 0 is a price, so a dated day gives `no_value_left` for it, and doesn't look further back.
+- A close of 0 is a price, so a dated day gives `no_value_left` for it, and doesn't look further
+  back.
 - In a dated day, a stale or blank close still keeps its symbol's actions from being stray. A close
   that's left out doesn't.
 - Within an ex-date, a band's actions are listed with the dividends first, smallest first, and then
   the splits, by their new and then their old shares.
-- A new refusal goes at the end of `Refusal`, whatever its rank, so `Int(refusal)` stays the same for
-  the others.
+- A new refusal goes at the end of `Refusal`, whatever its rank, so `Int(refusal)` stays the same
+  for the others.
 - A file that the disk is too slow to read is reported as `unreadable`, since the system only says
   that it's busy. A read that's canceled, or starts after its task's time is up, is `canceled`.

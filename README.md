@@ -44,10 +44,11 @@ data/closes.csv has the last closes, and data/actions.csv the actions that take 
     ACME,split,3,2,
     ACME,dividend,,,0.85
 
-Every row is applied, and other columns are ignored, so leave out other days' actions. A correction
-that's listed beside its original is applied too, so have it replace that row. A dividend is per
-share before the day's splits. A 5% stock dividend is a split of 21 for 20. Prices have up to 8
-decimal places and go up to about 92 billion, and percentages have up to 4 places.
+Every row is applied, and other columns are ignored, so leave out other days' actions, or use
+[a dated day](#a-dated-day). A correction that's listed beside its original is applied too, so have
+it replace that row. A dividend is per share before the day's splits. A 5% stock dividend is a split
+of 21 for 20. Prices have up to 8 decimal places and go up to about 92 billion, and percentages have
+up to 4 places.
 
 Each file has to end with a line break (LF or CRLF), even if it has only its header. One that doesn't
 may have been cut off, so it fails the load as a bad row does, with the number of its last line.
@@ -78,6 +79,81 @@ data, call `Day.new(rules, closes, actions)`, or `rules.band(close, actions)` fo
 `rules.ticks` has `has`, `round_up` and `round_down` for your own prices. None of those needs a
 grant. demo/main.stet is a longer example, with an order check.
 
+## A dated day
+If your files have many dates, give the trading date, and the earliest date from which you accept a
+close. `Window.new` fails unless the earliest date comes first. There's no calendar of holidays.
+
+```stet
+import grants
+import market/price_bands { CsvFolder, DatedActionFeed, DatedPriceFile, Rules, Window }
+import time { Date }
+
+fn show_acme(rules: Rules) {
+  window = Window.new(
+    trading_date: Date { year: 2027, month: 1, day: 7 },
+    earliest_date: Date { year: 2026, month: 12, day: 29 },
+  )
+
+  dated = with DatedPriceFile, DatedActionFeed = CsvFolder { folder: grants.readable("data") } {
+    price_bands.load_dated(rules, window, "closes.csv", "actions.csv")
+  }
+
+  band = dated.band("ACME")
+  Console.print("{band.lower} to {band.upper}")  // 88.47000000 to 108.10000000
+
+  origin = dated.origins["ACME"]  // Each symbol that has a band has one.
+  Console.print("{origin.close.price} on {origin.close.date}")  // 148.30000000 on 2027-01-06
+  for applied in origin.actions { Console.print("{applied.ex_date}: {applied.action}") }
+}
+```
+
+`dated.day` is a plain `Day`, so it has the `outcomes`, and you can pass it to the order check that
+you already have. The files need a `date` and an `ex_date` column, with real dates in just this
+form:
+
+    symbol,date,close
+    ACME,2027-01-05,140
+    ACME,2027-01-06,148.30
+    ACME,2027-01-07,99
+
+    symbol,ex_date,action,new_shares,old_shares,amount
+    ACME,2027-01-06,dividend,,,5
+    ACME,2027-01-07,split,3,2,
+    ACME,2027-01-07,dividend,,,0.85
+    ACME,2027-03-01,split,2,1,
+
+The other rules for files still apply, except that an action can be of any kind that isn't blank. If
+it isn't `split` or `dividend`, its shares and amount aren't read. Then:
+
+1. Some rows are *left out*, as if they weren't there: closes dated on or after the trading date,
+   and actions with an ex-date after the trading date, or on or before the earliest date.
+2. An instrument's close is from the latest date on which it has a price. A blank on a later date
+   only means that it didn't trade.
+3. An action is *due* if its ex-date is after that close's date. The due actions are applied one
+   ex-date at a time, oldest first, with no rounding. Within an ex-date, dividends come off before
+   splits, so a dividend after an earlier split is per new share. The final reference picks the
+   tier.
+
+An instrument gets the first of these refusals that applies:
+
+| Refusal | When |
+|-|-|
+| `no_close` | It has no price on any date. |
+| `conflicting_closes` | On its close's date, it also has another price, or a blank. |
+| `stale_close` | Its close is from before the earliest date. |
+| `unmatched_action` | A stray action's symbol looks like its own, and that action would be due for it. |
+| `unknown_action` | It has a due action of another kind, such as `spinoff`. |
+| `repeated_action` | It has the same due action twice on one ex-date. |
+| `no_value_left`, `too_large` | An ex-date leaves no value, or the old or the new shares multiplied so far reach 2^63. The first such ex-date decides, and if it does both, it's `no_value_left`. |
+| `no_value_left`, `no_tick_in_band`, `too_large` | As in an undated day, for the final reference. |
+
+**Nothing can show that the feed reaches back to the earliest date.** If it starts later, an
+instrument that last traded before a missing action gets a band that isn't adjusted for it.
+
+For another source, provide the ports `DatedPriceFile` and `DatedActionFeed`. If you already have
+the data, call `DatedDay.new(rules, window, closes, actions)`. In a `DatedAction`, an `action` of
+none stands for a kind that can't be adjusted for.
+
 ## Testing your order checks
 A test in a .tests file that says `with price_bands` gets a fake price file and a fake action feed,
 both empty at first.
@@ -97,6 +173,11 @@ test "there are no bands while the feed is missing" with price_bands {
 }
 ```
 
+It also gets fakes for `load_dated`, which have their own rows. They have
+`DatedPriceFile.set_close(symbol, date, price)`, where a price of none is a blank, and
+`DatedActionFeed.add_split`, `add_dividend` and `add_unknown`, which take the ex-date after the
+symbol.
+
 ## What's proved
 These hold for every tick grid, table of tiers, close and list of actions, unless memory runs out.
 
@@ -105,48 +186,70 @@ These hold for every tick grid, table of tiers, close and list of actions, unles
 - Both edges are inside the unrounded band, which comes from the exact adjusted reference and its
   tier's percentage, and no tick in the unrounded band is left out.
 - The lower edge is above 0, and never exceeds the upper edge.
-- `rules.band` gives a band unless one of the table's last three refusals really applies. A fraction
-  "doesn't fit" if the splits' old or new shares multiply to 2^63 or more, or if the upper edge's
-  numerator needs over 128 bits. At 10%, that takes a close times old shares of about 3 × 10^24.
+- `rules.band` gives a band unless one of the first table's last three refusals really applies. A
+  fraction "doesn't fit" if the splits' old or new shares multiply to 2^63 or more, or if the upper
+  edge's numerator needs over 128 bits. At 10%, that takes a close times old shares of about 3 ×
+  10^24.
 - A table of ticks or tiers is accepted just when it's valid, and a refusal names its first bad row.
 
-**A day**
+**An undated day**
 - Every symbol in the closes or the actions has an outcome, which comes from all of its own rows,
   and from whether a stray action's symbol looks like its own. No other row affects it.
 - An instrument never gets a band while a stray action's symbol looks like its own, and never gets
   `unmatched_action` otherwise.
-- Each of the table's first four refusals is given just when it's the first that applies. Any other
+- Each of its table's first four refusals is given just when it's the first that applies. Any other
   symbol gets what `rules.band` gives for its close and all of its actions.
 - Reordering the closes or the actions changes no band and no refusal.
 - The calculation, from building the tables to checking an order, can't overflow or panic.
 
+**A dated day**
+- A `Window` is made just when its earliest date comes first.
+- Every symbol on a row that isn't left out has an outcome, and no other does.
+- A band's close is its symbol's latest price from before the trading date. It's from the earliest
+  date or later, and no row of its date disagrees.
+- A band takes in each of its instrument's actions from after its close up to the trading date,
+  exactly once, and no other. Its origin lists just those, oldest first, with each ex-date's
+  dividends before its splits.
+- The first three points under "A band" hold for the exact reference that those actions give.
+- An instrument never gets a band while a stray action that looks like it would be due.
+- Each of the six refusals down to `repeated_action` is given just when it's the first that applies.
+  Any other instrument gets a band unless one of the rest really applies, and the first action that
+  leaves no value or doesn't fit decides between those two.
+- Rows that are left out change nothing. Reordering the closes or the actions changes no band, no
+  origin and no refusal.
+- The calculation can't overflow or panic.
+
 **An order check**
-- `day.band` gives that symbol's own band or refusal, and `no_close` for one that wasn't listed.
+- `day.band` gives that symbol's own band or refusal, and `no_close` for one that wasn't listed. So
+  does `dated.band`.
 - `band.contains` is true just from the lower edge to the upper one, inclusive.
 - So a price that passes is within its tier's percentage of the adjusted close, and if the symbol
   has a band, every tick that's within that percentage passes.
 
 **Loading**
-- `load` gives a day just when both sources answer with rows, and the day is made from those rows.
-  Otherwise it names the path of a source that didn't.
+- `load` and `load_dated` give a day just when both sources answer with rows, and the day is made
+  from those rows. Otherwise they name the path of a source that didn't.
 - `CsvFolder` gives rows just when the file that you named was read and its text was accepted. So a
   read that failed or was canceled is never taken for a day without actions.
 - It never gives rows from a file that doesn't end with a line break.
 - It gives as many rows as the file has below its header.
 
 ## Where the proofs stop
-- **The sources are believed.** Nothing can show that a provider of your own returned every row, or
-  that a file is today's.
+- **The sources are believed.** Nothing can show that a provider of your own returned every row,
+  that a file is today's, or that the feed reaches back to the earliest date.
 - **A cut exactly between two rows can't be seen,** since the files have no end mark. A feed that's
   cut there loses its later actions. So write each file under another name, and then rename it.
 - **A misspelling that doesn't look like its symbol shows only as a `no_close`.** If the feed says
   `ACMF` and the price file says `ACME`, then `ACME` gets an unadjusted band, and `ACMF` gets
   `no_close`. So have someone look at each `no_close` in `day.outcomes` before trading starts.
+- **In a dated day, an old close keeps a spelling listed.** If `BRK-B` has closes from months ago
+  and `BRK.B` has yesterday's, a split for `BRK-B` isn't stray. `BRK.B` gets an unadjusted band, and
+  `BRK-B` gets `stale_close`. So look at each of those too.
 - **The claims of Stet's own libraries are assumed,** including those for CSV and `u128`.
 
 Only tested:
-- Which CSV texts are accepted, how their cells become symbols, numbers and actions, and the line
-  number of a bad row or a cut.
+- Which CSV texts are accepted, how their cells become symbols, dates, numbers and actions, and
+  the line number of a bad row or a cut.
 - The `problem` that a `LoadError` gives, and that a path can't leave the folder.
 - The order of `day.outcomes`.
 - The messages and the fakes.
