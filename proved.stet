@@ -79,7 +79,21 @@ pub proof fn close_order_is_ignored(
   }
 
   prove looks_like_a_stray(symbol, b, feed) == is_like_stray
-  prove is_permutation(own_a, own_b)
+
+  // Without this lemma, the claim needs a search that only just finishes.
+  own_close_order_is_ignored(rules, own_a, own_b, own_rows, is_like_stray)
+}
+
+proof fn own_close_order_is_ignored(
+  rules: Rules,
+  a: [Close],
+  b: [Close],
+  rows: [CorporateAction],
+  is_like_stray: Bool,
+) {
+  require is_permutation(a, b)
+
+  claim judge(rules, a, rows, is_like_stray) == judge(rules, b, rows, is_like_stray)
 }
 
 // The calls that an order check makes, from the day's rows to its answer. Returns none if the
