@@ -188,8 +188,8 @@ These hold for every tick grid, table of tiers, close and list of actions, unles
 - The lower edge is above 0, and never exceeds the upper edge.
 - `rules.band` gives a band unless one of the first table's last three refusals really applies. A
   fraction "doesn't fit" if the splits' old or new shares multiply to 2^63 or more, or if the upper
-  edge's numerator needs over 128 bits. At 10%, that takes a close times old shares of about 3 ×
-  10^24.
+  edge's numerator needs over 128 bits. At 10%, that takes a close times old shares of about
+  3 × 10^24.
 - A table of ticks or tiers is accepted just when it's valid, and a refusal names its first bad row.
 
 **An undated day**

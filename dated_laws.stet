@@ -128,15 +128,6 @@ proof fn actions_are_right(origin: Origin, window: Window, feed: [DatedAction], 
   claim has_just_the_due_actions(origin, window, feed, symbol)
 
   applied_are_the_due_rows(own_rows, origin.close.date, origin.actions)
-  prove every row in feed {
-    if row.symbol == symbol and origin.close.date < row.ex_date <= window.trading_date {
-      own_rows.has(row)
-    }
-  }
-
-  prove every row in own_rows {
-    feed.has(row) and row.symbol == symbol and row.ex_date <= window.trading_date
-  }
 }
 
 proof fn applied_are_the_due_rows(rows: [DatedAction], close_date: Date, due: [AppliedAction]) {
@@ -156,12 +147,6 @@ proof fn applied_are_the_due_rows(rows: [DatedAction], close_date: Date, due: [A
     }
   }
 
-  prove every row in rows {
-    if row.ex_date > close_date and row.action is some(action) {
-      known.has(AppliedAction { ex_date: row.ex_date, action })
-    }
-  }
-
   prove every applied in known { due.count_of(applied) == 1 } by {
     unrepeated_are_distinct(known, applied)
   }
@@ -171,10 +156,6 @@ proof fn unrepeated_are_distinct(actions: [AppliedAction], applied: AppliedActio
   require not due_actions.is_any_repeated(actions)
 
   claim actions.count_of(applied) <= 1
-
-  prove every i, action in actions {
-    every j in 0..i { actions[j] != action }
-  }
 }
 
 proof fn no_stray_is_due(

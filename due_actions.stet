@@ -101,6 +101,8 @@ pub proof fn order_is_ignored(close_date: Date, a: [DatedAction], b: [DatedActio
 
   known_a = known_after(a, close_date)
   known_b = known_after(b, close_date)
+
+  // In both lists, an action is there once for each of its rows, and the rows are the same.
   prove every applied in known_a + known_b {
     known_a.count_of(applied) == known_b.count_of(applied)
   } by {
