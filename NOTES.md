@@ -1,10 +1,7 @@
 # Notes
 
 ## Open questions
-- Should an old close keep a spelling listed? Say `BRK-B` has closes from months ago, `BRK.B` has
-  yesterday's, and a split comes for `BRK-B`. The ticket leaves no old close out, so the split isn't
-  stray: `BRK-B` gets `stale_close`, and `BRK.B` gets an unadjusted band. If they're one renamed
-  instrument, that band is wrong. For now they count as two, as look-alikes with closes always have.
+None.
 
 ## Rules that must always hold
 1. Every band edge is a price that I can trade at: it's on the tick grid that applies at that price.
@@ -27,8 +24,12 @@
     date, exactly once, and no other action.
 11. Adding well-formed rows that a dated day leaves out changes nothing, so I can rerun a past day
     from today's files.
+12. A change to one instrument's percentage leaves every other instrument as it was.
+13. A change that fails changes nothing.
+14. Only an instrument's last successful change counts. Earlier ones leave no trace.
 
-Rules 1 to 9 hold for dated and undated days alike.
+Rules 10 and 11 are for dated days, and the rest hold for dated and undated days alike. After a
+change, the unrounded band is the new percentage around the same exact reference.
 
 ## Other rules
 - A dividend on the day of a split is per old share, so it comes off the close first, and the split
@@ -71,5 +72,11 @@ Rules 1 to 9 hold for dated and undated days alike.
   the splits, by their new and then their old shares.
 - A new refusal goes at the end of `Refusal`, whatever its rank, so `Int(refusal)` stays the same
   for the others.
+- A change gives just the band, or the refusal, that a tier of that percentage would have given. So
+  the limit on the exact fraction is the same, with the ratios as they're written.
+- A change can't give a band to an instrument that has none, even one that was refused with
+  `no_tick_in_band` or `too_large` and would have a band at the new percentage.
+- Two days are `==` if their outcomes are, and for dated days their origins too. Their tick grids
+  and exact references don't count, so the same change can give two equal days different edges.
 - A file that the disk is too slow to read is reported as `unreadable`, since the system only says
   that it's busy. A read that's canceled, or starts after its task's time is up, is `canceled`.
