@@ -85,7 +85,29 @@ fn Rules.band_around(self, exact: Reference) -> Band fails Refusal {
 
   // A threshold is a whole number of units, so rounding down can't take the reference below one.
   reference = scale(exact, whole, :down) else fail :too_large
-  percent = @tiers.percent_at(reference)
+  round_inward(@ticks, exact, reference, @tiers.percent_at(reference))
+}
+
+// Returns the band of `percent` around `exact`, whatever its tier. `reference` is only for display.
+internal fn round_inward(
+  ticks: TickGrid,
+  exact: Reference,
+  reference: Price,
+  percent: Percent,
+) -> Band fails Refusal {
+  spec value = exact.numerator.value()
+  spec shares = exact.denominator
+
+  claim if succeeds {
+    result.reference == reference
+      and result.percent == percent
+      and has_outermost_ticks(result, ticks, value, shares)
+  }
+
+  // It's only refused for a true reason.
+  claim succeeds or fails :no_tick_in_band or fails :too_large
+  claim if fails :no_tick_in_band { has_no_tick_at(percent, ticks, value, shares) }
+  claim if fails :too_large { is_too_large_at(percent, value, shares) }
 
   // Ticks are whole units too, so rounding inward to a unit first doesn't skip any.
   highest = scale(exact, u64(whole) + u64(percent.units), :down) else fail :too_large
@@ -93,9 +115,9 @@ fn Rules.band_around(self, exact: Reference) -> Band fails Refusal {
   // From 100% on, the band takes in every price below the reference.
   lowest = scale(exact, u64(max(whole - percent.units, 0)), :up) else fail :too_large
 
-  upper = @ticks.round_down(highest) else fail :no_tick_in_band
+  upper = ticks.round_down(highest) else fail :no_tick_in_band
   if upper < lowest { fail :no_tick_in_band }
-  lower = @ticks.round_up(lowest) else panic("the upper edge is a tick at or above it")
+  lower = ticks.round_up(lowest) else panic("the upper edge is a tick at or above it")
   Band { reference, percent, lower, upper }
 }
 
@@ -142,12 +164,16 @@ internal spec fn Rules.is_band(self, band: Band, value: Int, shares: Int) -> Boo
     and (every at, tier in @tiers.rows {
       if @is_tier(at, value, shares) { band.percent == tier.percent }
     })
-    and @ticks.is_tick(band.lower.units)
-    and @ticks.is_tick(band.upper.units)
+    and has_outermost_ticks(band, @ticks, value, shares)
+}
+
+internal spec fn has_outermost_ticks(band: Band, ticks: TickGrid, value: Int, shares: Int) -> Bool {
+  ticks.is_tick(band.lower.units)
+    and ticks.is_tick(band.upper.units)
     and is_in_unrounded_band(band.lower.units, value, shares, band.percent)
     and is_in_unrounded_band(band.upper.units, value, shares, band.percent)
     and every price: Int {
-      if @ticks.is_tick(price) and is_in_unrounded_band(price, value, shares, band.percent) {
+      if ticks.is_tick(price) and is_in_unrounded_band(price, value, shares, band.percent) {
         band.lower.units <= price <= band.upper.units
       }
     }
@@ -155,20 +181,29 @@ internal spec fn Rules.is_band(self, band: Band, value: Int, shares: Int) -> Boo
 
 spec fn Rules.has_no_tick(self, value: Int, shares: Int) -> Bool {
   every at, tier in @tiers.rows {
-    if @is_tier(at, value, shares) {
-      every price: Int {
-        not (@ticks.is_tick(price) and is_in_unrounded_band(price, value, shares, tier.percent))
-      }
-    }
+    if @is_tier(at, value, shares) { has_no_tick_at(tier.percent, @ticks, value, shares) }
+  }
+}
+
+internal spec fn has_no_tick_at(
+  percent: Percent,
+  ticks: TickGrid,
+  value: Int,
+  shares: Int,
+) -> Bool {
+  every price: Int {
+    not (ticks.is_tick(price) and is_in_unrounded_band(price, value, shares, percent))
+  }
+}
+
+spec fn Rules.is_too_large(self, value: Int, shares: Int) -> Bool {
+  every at, tier in @tiers.rows {
+    if @is_tier(at, value, shares) { is_too_large_at(tier.percent, value, shares) }
   }
 }
 
 // The unrounded upper edge is above the largest Price, or its numerator doesn't fit in 128 bits.
-spec fn Rules.is_too_large(self, value: Int, shares: Int) -> Bool {
-  every at, tier in @tiers.rows {
-    if @is_tier(at, value, shares) {
-      top = value * (whole + tier.percent.units)
-      top > Int.max_value() * shares * whole or top >= 1 << 128
-    }
-  }
+internal spec fn is_too_large_at(percent: Percent, value: Int, shares: Int) -> Bool {
+  top = value * (whole + percent.units)
+  top > Int.max_value() * shares * whole or top >= 1 << 128
 }

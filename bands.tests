@@ -72,6 +72,15 @@ test "a fraction is only too large once it needs more than 128 bits" {
   expect rules.band(670_790.69358944, unreduced) fails :too_large
 }
 
+test "a band can be set at a percentage that no tier has" {
+  ticks = sample_rules().ticks
+  exact = references.adjust(2.5, [split(3, 1)])
+  band = round_inward(ticks, exact, 0.83333333, 50)
+  expect band.edges() == (0.4167, 1.25) and band.percent == 50
+  expect round_inward(ticks, exact, 0.83333333, 0) fails :no_tick_in_band
+  expect round_inward(ticks, exact, 0.83333333, Percent.units(Int.max_value())) fails :too_large
+}
+
 // The model counts in cents, and finds the edges by trying every price.
 type Cents = Int where 1 <= it <= 300
 type Small = Int where 1 <= it <= 7
