@@ -50,15 +50,20 @@ pub fn Rules.band(self, close: Price, actions: [Action]) -> Band fails Refusal {
   @band_around(references.adjust(close, actions))
 }
 
-// Like `band`, but applies the actions one at a time, as they're listed.
-internal fn Rules.band_in_turn(self, close: Price, actions: [Action]) -> Band fails Refusal {
+// Like `band`, but applies the actions one at a time, as they're listed, and returns the exact
+// reference too.
+internal fn Rules.band_in_turn(self, close: Price, actions: [Action]) -> (Band, Reference)
+    fails Refusal {
   spec value = references.value_in_turn(close, actions)
   spec shares = references.shares_after(actions)
   spec is_adjustable = every count in 0..=actions.size {
     references.is_sound(close, actions[..count])
   }
 
-  claim if succeeds { is_adjustable and @is_band(result, value, shares) }
+  claim if succeeds { is_adjustable and @is_band(result.0, value, shares) }
+  claim if succeeds {
+    result.1.numerator.value() == value and result.1.denominator == shares
+  }
 
   // It's only refused for a true reason.
   claim succeeds or fails :no_value_left or fails :no_tick_in_band or fails :too_large
@@ -71,10 +76,11 @@ internal fn Rules.band_in_turn(self, close: Price, actions: [Action]) -> Band fa
     }
   }
 
-  @band_around(references.adjust_in_turn(close, actions))
+  exact = references.adjust_in_turn(close, actions)
+  (@band_around(exact), exact)
 }
 
-fn Rules.band_around(self, exact: Reference) -> Band fails Refusal {
+internal fn Rules.band_around(self, exact: Reference) -> Band fails Refusal {
   spec value = exact.numerator.value()
   spec shares = exact.denominator
 

@@ -74,11 +74,11 @@ pub fn from_kept_rows(
   stray_dates = strays.latest_dates(closes_by_symbol, actions)
   prove strays.is_index(stray_dates, closes, actions)
 
-  var outcomes = Map<Text, Outcome>(), origins = Map<Text, Origin>()
+  var day = Day.empty(rules.ticks), origins = Map<Text, Origin>()
   for symbol, own_closes in closes_by_symbol {
-    invariant every done, _ in origins { outcomes.has(done) }
-    invariant every done, _ in outcomes { closes_by_symbol.has(done) and not _rest.has(done) }
-    invariant every row in closes { _rest.has(row.symbol) or outcomes.has(row.symbol) }
+    invariant every done, _ in origins { day.outcomes.has(done) }
+    invariant every done, _ in day.outcomes { closes_by_symbol.has(done) and not _rest.has(done) }
+    invariant every row in closes { _rest.has(row.symbol) or day.outcomes.has(row.symbol) }
 
     stray_date = strays.latest_like(stray_dates, symbol)
     own_actions = actions_by_symbol.get(symbol) else []
@@ -89,33 +89,33 @@ pub fn from_kept_rows(
     }
 
     match judge(rules, window.earliest_date, own_closes, own_actions, stray_date) {
-      :banded(band, origin) => {
-        outcomes[symbol] = :banded(band)
+      :banded(band, exact, origin) => {
+        day.add(symbol, :banded(band, exact))
         origins[symbol] = origin
       }
-      :refused(refusal) => outcomes[symbol] = :refused(refusal)
+      :refused(refusal) => day.add(symbol, :refused(refusal))
     }
   }
 
   // An action with no close may be a misspelled symbol, so it's reported.
   for symbol, _ in actions_by_symbol {
-    invariant every row in closes { outcomes.has(row.symbol) }
-    invariant every done, _ in outcomes {
+    invariant every row in closes { day.outcomes.has(row.symbol) }
+    invariant every done, _ in day.outcomes {
       closes_by_symbol.has(done) or actions_by_symbol.has(done)
     }
 
     invariant every done, _ in origins { closes_by_symbol.has(done) }
-    invariant every row in actions { _rest.has(row.symbol) or outcomes.has(row.symbol) }
+    invariant every row in actions { _rest.has(row.symbol) or day.outcomes.has(row.symbol) }
 
     if not closes_by_symbol.has(symbol) {
       // This is what `judge` says of a symbol with no closes.
       prove closes.filter(row => row.symbol == symbol).size == 0
       prove not origins.has(symbol)
-      outcomes[symbol] = :refused(:no_close)
+      day.add(symbol, :refused(:no_close))
     }
   }
 
-  DatedDay { day: Day.of(outcomes), origins }
+  DatedDay { day, origins }
 }
 
 // The claims are written in terms of these definitions.
@@ -132,7 +132,7 @@ pub spec fn kept_actions(window: Window, actions: [DatedAction]) -> [DatedAction
 
 pub spec fn is_recorded(verdict: Verdict, outcome: Outcome, origin: Origin?) -> Bool {
   match verdict {
-    :banded(band, source) => outcome == :banded(band) and origin == source
+    :banded(band, _, source) => outcome == :banded(band) and origin == source
     :refused(refusal) => outcome == :refused(refusal) and origin is none
   }
 }

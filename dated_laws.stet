@@ -39,7 +39,9 @@ pub proof fn band_is_adjusted_from_its_close(
     origin = dated.origins[symbol]
     prove judge(rules, window.earliest_date, own_closes, own_rows, stray_date) returns _
     prove judge(rules, window.earliest_date, own_closes, own_rows, stray_date)
-      == :banded(band, origin)
+        is :banded(same, _, source)
+      and same == band
+      and source == origin
     close_is_right(origin.close, window, closes, symbol)
     actions_are_right(origin, window, feed, symbol)
     no_stray_is_due(origin.close, window, closes, feed, symbol)

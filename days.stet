@@ -4,9 +4,10 @@ must not panic
 
 import ./bands { Band, Rules }
 import ./prices { Price }
-import ./references { Action }
+import ./references { Action, Reference }
 import ./refusals { Refusal }
 import ./spellings
+import ./ticks { TickGrid }
 
 // `price` is none for an instrument that's listed without a close.
 pub data Close { symbol: Text, price: Price? }
@@ -15,18 +16,38 @@ pub data CorporateAction { symbol: Text, action: Action }
 
 pub type Outcome = banded(Band) | refused(Refusal)
 
-// Has each symbol that has a close or an action, in the order that they were first listed.
-pub type Day { pub readonly outcomes: Map<Text, Outcome> }
+// An outcome, with the exact reference that its band is around. A Band only has it rounded, and a
+// private field there would change which bands are equal.
+pub type Ruling = banded(Band, Reference) | refused(Refusal)
+
+pub table Ruling.outcome(self) -> Outcome {
+  :banded(band, _)  => :banded(band)
+  :refused(refusal) => :refused(refusal)
+}
+
+// `outcomes` has each symbol that has a close or an action, in the order that they were first
+// listed. `exact_references` is in the same order, which spares a load a second Map of symbols.
+pub type Day {
+  pub readonly outcomes: Map<Text, Outcome>,
+  exact_references: List<Reference?>,
+  ticks: TickGrid,
+}
+
+// Days with the same outcomes are equal, whatever they were made from.
+Day is Equal {
+  fn equals(self, other: Self) -> Bool { @outcomes == other.outcomes }
+}
 
 pub fn Day.new(rules: Rules, closes: [Close], actions: [CorporateAction]) -> Day {
   // Each symbol is judged on all of its own rows, and on whether it looks like a stray action's.
   claim every symbol, found in result.outcomes {
-    found == judge(
-      rules,
-      closes.filter(row => row.symbol == symbol),
-      actions.filter(row => row.symbol == symbol),
-      looks_like_a_stray(symbol, closes, actions),
-    )
+    found
+      == judge(
+        rules,
+        closes.filter(row => row.symbol == symbol),
+        actions.filter(row => row.symbol == symbol),
+        looks_like_a_stray(symbol, closes, actions),
+      ).outcome()
   }
 
   // An action that may have missed its instrument never leaves it with a band, and no other
@@ -48,7 +69,7 @@ pub fn Day.new(rules: Rules, closes: [Close], actions: [CorporateAction]) -> Day
   closes_by_symbol = closes.group_by(row => row.symbol)
   actions_by_symbol = actions.group_by(row => row.symbol)
   strays = stray_keys(closes_by_symbol, actions)
-  var outcomes = Map<Text, Outcome>()
+  var day = Day.empty(rules.ticks)
   for symbol, own_closes in closes_by_symbol {
     // Without these two steps, the first claim needs a long search.
     prove own_closes == closes.filter(row => row.symbol == symbol)
@@ -58,28 +79,36 @@ pub fn Day.new(rules: Rules, closes: [Close], actions: [CorporateAction]) -> Day
     is_like_stray = not strays.is_empty() and strays.has(spellings.key(symbol))
     prove is_like_stray == looks_like_a_stray(symbol, closes, actions)
 
-    outcomes[symbol] =
-      judge(rules, own_closes, actions_by_symbol.get(symbol) else [], is_like_stray)
+    day.add(symbol, judge(rules, own_closes, actions_by_symbol.get(symbol) else [], is_like_stray))
   }
 
   // An action with no close may be a misspelled symbol, so it's reported.
   for symbol, _ in actions_by_symbol {
     // The closes' symbols stay in, and each action's symbol is in once it has been visited.
-    invariant every row in closes { outcomes.has(row.symbol) }
-    invariant every row in actions { _rest.has(row.symbol) or outcomes.has(row.symbol) }
+    invariant every row in closes { day.outcomes.has(row.symbol) }
+    invariant every row in actions { _rest.has(row.symbol) or day.outcomes.has(row.symbol) }
 
     if not closes_by_symbol.has(symbol) {
       // This is what `judge` says of a symbol with no closes.
       prove closes.filter(row => row.symbol == symbol).size == 0
-      outcomes[symbol] = :refused(:no_close)
+      day.add(symbol, :refused(:no_close))
     }
   }
 
-  Day { outcomes }
+  day
 }
 
-// For a dated day, which decides its own outcomes.
-internal fn Day.of(take outcomes: Map<Text, Outcome>) -> Day { Day { outcomes } }
+// Dated and undated days are both built up from this, one symbol at a time.
+internal fn Day.empty(ticks: TickGrid) -> Day {
+  Day { outcomes: Map(), exact_references: [], ticks }
+}
+
+internal fn Day.add(edit self, symbol: Str, ruling: Ruling) {
+  proved require not @outcomes.has(symbol)
+
+  @outcomes[symbol] = ruling.outcome()
+  @exact_references.push(if ruling is :banded(_, exact) { exact } else { none })
+}
 
 // The spelling key of each action's symbol that isn't in the closes.
 fn stray_keys(
@@ -128,11 +157,11 @@ pub fn judge(
   closes: [Close],
   rows: [CorporateAction],
   is_like_stray: Bool,
-) -> Outcome {
+) -> Ruling {
   // A band only comes from a close that's beyond doubt, and takes in every action.
-  claim if result is :banded(_) {
+  claim if result is :banded(_, _) {
     closes.size > 0 and every row in closes {
-      row.price is some(close) and result == outcome(rules, close, rows.map(each => each.action))
+      row.price is some(close) and result == ruling_for(rules, close, rows.map(each => each.action))
     }
   }
 
@@ -154,7 +183,8 @@ pub fn judge(
 
   // Otherwise it gets what `rules.band` gives, however many rows it has.
   claim if has_close and not (is_like_stray or has_repeat) {
-    closes[0].price is some(close) and result == outcome(rules, close, rows.map(row => row.action))
+    closes[0].price is some(close)
+      and result == ruling_for(rules, close, rows.map(row => row.action))
   }
 
   first = closes.first() else return :refused(:no_close)
@@ -165,14 +195,20 @@ pub fn judge(
   // If the feed sent a row again, applying it twice would put the band in the wrong place.
   actions = rows.map(row => row.action)
   if references.has_repeat(actions) { return :refused(:repeated_action) }
-  outcome(rules, close, actions)
+  ruling_for(rules, close, actions)
 }
 
-pub fn outcome(rules: Rules, close: Price, actions: [Action]) -> Outcome {
+pub fn ruling_for(rules: Rules, close: Price, actions: [Action]) -> Ruling {
   claim match result {
-    :banded(band) => rules.band(close, actions) returns same and same == band
+    :banded(band, _) => rules.band(close, actions) returns same and same == band
     :refused(refusal) => rules.band(close, actions) fails other and other == refusal
   }
 
-  :banded(rules.band(close, actions) catch refusal { return :refused(refusal) })
+  claim if result is :banded(_, exact) {
+    references.adjust(close, actions) returns same and same == exact
+  }
+
+  exact = references.adjust(close, actions) catch refusal { return :refused(refusal) }
+  band = rules.band_around(exact) catch refusal { return :refused(refusal) }
+  :banded(band, exact)
 }

@@ -96,6 +96,16 @@ test "an action is only applied to exactly its symbol" {
   }
 }
 
+test "a day keeps each band's exact reference, in the order of the outcomes" {
+  day = Day.new(
+    sample_rules(),
+    [close("NEW", none), close("ACME", 2.5)],
+    [action("GONE", split(2, 1)), action("ACME", split(3, 1))],
+  )
+
+  expect day.exact_references == [none, some(references.adjust(2.5, [split(3, 1)])), none]
+}
+
 // Whether a split for `stray` gets `listed` refused. If it doesn't, the close has to be untouched.
 fn is_refused_for(listed: Str, stray: Str) -> Bool {
   day = Day.new(sample_rules(), [close(listed, 100)], [action(stray, split(2, 1))])

@@ -2,7 +2,7 @@
 
 import ./bands { Band, Rules }
 import ./dated_laws  // Importing them here ships them with the package.
-import ./days { Close, CorporateAction, Day, judge, looks_like_a_stray, outcome }
+import ./days { Close, CorporateAction, Day, judge, looks_like_a_stray, ruling_for }
 import ./prices { Price }
 import ./references { Action }
 import ./tiers { Tier }
@@ -11,7 +11,7 @@ import ./tiers { Tier }
 pub proof fn order_is_ignored(rules: Rules, close: Price, a: [Action], b: [Action]) {
   require is_permutation(a, b)
 
-  claim outcome(rules, close, a) == outcome(rules, close, b)
+  claim ruling_for(rules, close, a) == ruling_for(rules, close, b)
 
   references.totals_ignore_order(a, b)
 }

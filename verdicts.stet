@@ -6,13 +6,13 @@ import time { Date }
 import ./bands { Band, Rules }
 import ./due_actions { AppliedAction, DatedAction, due_after }
 import ./last_closes { DatedClose, LastClose, last_close }
-import ./references
+import ./references { Reference }
 import ./refusals { Refusal }
 
 // What a band came from. `actions` are in the order that they were applied, which is oldest first.
 pub data Origin { close: LastClose, actions: List<AppliedAction> }
 
-pub type Verdict = banded(Band, Origin) | refused(Refusal)
+pub type Verdict = banded(Band, Reference, Origin) | refused(Refusal)
 
 // `closes` and `rows` are the instrument's own, without those that the day leaves out. `stray_date`
 // is the latest ex-date of a stray action that looks like it.
@@ -24,7 +24,7 @@ pub fn judge(
   stray_date: Date?,
 ) -> Verdict {
   // A band comes from a recent close that's beyond doubt, and takes in just the actions after it.
-  claim if result is :banded(band, origin) {
+  claim if result is :banded(band, exact, origin) {
     last_closes.is_last_close(origin.close, closes)
       and origin.close.date >= earliest_date
       and not is_due(stray_date, origin.close)
@@ -33,6 +33,7 @@ pub fn judge(
       and not due_actions.is_any_repeated(due_actions.known_after(rows, origin.close.date))
       and due_actions.is_in_turn(origin.actions)
       and is_band_of(rules, band, origin)
+      and is_reference_of(exact, origin)
   }
 
   // The refusals rank in this order, and each function claims just when it gives its own.
@@ -58,19 +59,20 @@ fn verdict_for(rules: Rules, origin: Origin) -> Verdict {
   spec actions = origin.actions.map(applied => applied.action)
 
   claim match result {
-    :banded(band, same) => same == origin and is_band_of(rules, band, origin)
+    :banded(band, exact, same) =>
+      same == origin and is_band_of(rules, band, origin) and is_reference_of(exact, origin)
     :refused(refusal) =>
       rules.band_in_turn(origin.close.price, actions) fails other and other == refusal
   }
 
-  band = rules.band_in_turn(
+  (band, exact) = rules.band_in_turn(
     origin.close.price,
     origin.actions.map(applied => applied.action),
   ) catch refusal {
     return :refused(refusal)
   }
 
-  :banded(band, origin)
+  :banded(band, exact, origin)
 }
 
 spec fn is_due(ex_date: Date?, close: LastClose) -> Bool {
@@ -82,4 +84,10 @@ pub spec fn is_band_of(rules: Rules, band: Band, origin: Origin) -> Bool {
   actions = origin.actions.map(applied => applied.action)
   value = references.value_in_turn(origin.close.price, actions)
   rules.is_band(band, value, references.shares_after(actions))
+}
+
+pub spec fn is_reference_of(exact: Reference, origin: Origin) -> Bool {
+  actions = origin.actions.map(applied => applied.action)
+  exact.numerator.value() == references.value_in_turn(origin.close.price, actions)
+    and exact.denominator == references.shares_after(actions)
 }

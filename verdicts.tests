@@ -15,7 +15,7 @@ fn verdict(closes: [(Int, Price?)], rows: [(Int, Action?)], stray_day: Int? = no
 
 test "a band says which close and which actions it came from" {
   rows: List<(Int, Action?)> = [(7, :dividend(4)), (4, :dividend(9)), (5, split(2, 1))]
-  :banded(band, origin) = verdict([(3, 80), (4, 100)], rows) else panic("it has a band")
+  :banded(band, _, origin) = verdict([(3, 80), (4, 100)], rows) else panic("it has a band")
   expect band.lower == 41.40 and band.upper == 50.60
   expect origin.close == LastClose { date: january(4), price: 100 }
   expect origin.actions == [
@@ -25,14 +25,14 @@ test "a band says which close and which actions it came from" {
 }
 
 test "the final reference picks the tier" {
-  :banded(band, _) =
+  :banded(band, _, _) =
     verdict([(4, 600)], [(5, split(300, 1)), (6, split(1, 2))]) else panic("it has a band")
 
   expect band.reference == 4 and band.percent == 10
 }
 
 test "a stray action only counts if it would be due" {
-  expect verdict([(5, 10)], [], stray_day: each(4, 5)) is :banded(_, _)
+  expect verdict([(5, 10)], [], stray_day: each(4, 5)) is :banded(_, _, _)
   expect verdict([(5, 10)], [], stray_day: 6) == :refused(:unmatched_action)
 }
 
@@ -56,6 +56,6 @@ test "the first ex-date that goes wrong decides, and leaving no value wins a tie
 
 test "the shares have to fit as they're written, even if later splits undo them" {
   rows: List<(Int, Action?)> = [(5, split(1 << 32, 1)), (6, split(1, 1 << 32))]
-  expect verdict([(4, 10)], rows) is :banded(_, _)
+  expect verdict([(4, 10)], rows) is :banded(_, _, _)
   expect verdict([(4, 10)], rows + [(7, split(1 << 31, 1 << 30))]) == :refused(:too_large)
 }
