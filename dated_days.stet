@@ -6,6 +6,7 @@ import ./bands { Band, Rules }
 import ./days { Day, Outcome }
 import ./due_actions { DatedAction }
 import ./last_closes { DatedClose }
+import ./prices { Percent }
 import ./refusals { Refusal }
 import ./strays { latest_stray }
 import ./verdicts { Origin, Verdict, judge }
@@ -41,6 +42,11 @@ pub fn DatedDay.band(self, symbol: Str) -> Band fails Refusal {
   claim if fails refusal { @day.band(symbol) fails same and same == refusal }
 
   @day.band(symbol)
+}
+
+// Like `Day.set_percent`. The instrument keeps its origin.
+pub fn DatedDay.set_percent(edit self, symbol: Str, percent: Percent) fails Refusal {
+  @day.set_percent(symbol, percent)
 }
 
 pub fn from_kept_rows(

@@ -3,7 +3,7 @@
 must not panic
 
 import ./bands { Band, Rules }
-import ./prices { Price }
+import ./prices { Percent, Price }
 import ./references { Action, Reference }
 import ./refusals { Refusal }
 import ./spellings
@@ -149,6 +149,15 @@ pub fn Day.band(self, symbol: Str) -> Band fails Refusal {
     :banded(band) => band
     :refused(refusal) => fail refusal
   }
+}
+
+// Gives one instrument a band of `percent`, in place of its tier's, around the same reference. It
+// fails with the instrument's refusal if it has no band, or with the new band's.
+pub fn Day.set_percent(edit self, symbol: Str, percent: Percent) fails Refusal {
+  reference = @band(symbol).reference
+  at = @outcomes.position(symbol) else panic("it has a band")
+  exact = @exact_references[at] else panic("each band has one")
+  @outcomes[symbol] = :banded(bands.round_inward(@ticks, exact, reference, percent))
 }
 
 // Decides one instrument's outcome from its rows, and whether a stray action may be meant for it.
