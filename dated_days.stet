@@ -3,7 +3,7 @@
 must not panic
 
 import ./bands { Band, Rules }
-import ./days { Day, Outcome }
+import ./days { Day, Outcome, Ruling }
 import ./due_actions { DatedAction }
 import ./last_closes { DatedClose }
 import ./prices { Percent }
@@ -64,10 +64,12 @@ pub fn from_kept_rows(
       and is_recorded(
         judge(rules, window.earliest_date, own_closes, own_actions, stray_date),
         found,
+        result.day.ruling(symbol),
         result.origins.get(symbol),
       )
   }
 
+  claim result.day.ticks == rules.ticks
   claim every symbol, _ in result.origins { result.day.outcomes.has(symbol) }
   claim every row in closes { result.day.outcomes.has(row.symbol) }
   claim every row in actions { result.day.outcomes.has(row.symbol) }
@@ -107,7 +109,7 @@ pub fn from_kept_rows(
   for symbol, _ in actions_by_symbol {
     invariant every row in closes { day.outcomes.has(row.symbol) }
     invariant every done, _ in day.outcomes {
-      closes_by_symbol.has(done) or actions_by_symbol.has(done)
+      closes_by_symbol.has(done) or (actions_by_symbol.has(done) and not _rest.has(done))
     }
 
     invariant every done, _ in origins { closes_by_symbol.has(done) }
@@ -136,9 +138,15 @@ pub spec fn kept_actions(window: Window, actions: [DatedAction]) -> [DatedAction
   )
 }
 
-pub spec fn is_recorded(verdict: Verdict, outcome: Outcome, origin: Origin?) -> Bool {
+pub spec fn is_recorded(
+  verdict: Verdict,
+  outcome: Outcome,
+  ruling: Ruling?,
+  origin: Origin?,
+) -> Bool {
   match verdict {
-    :banded(band, _, source) => outcome == :banded(band) and origin == source
+    :banded(band, exact, source) =>
+      outcome == :banded(band) and ruling == :banded(band, exact) and origin == source
     :refused(refusal) => outcome == :refused(refusal) and origin is none
   }
 }

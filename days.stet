@@ -30,7 +30,21 @@ pub table Ruling.outcome(self) -> Outcome {
 pub type Day {
   pub readonly outcomes: Map<Text, Outcome>,
   exact_references: List<Reference?>,
-  ticks: TickGrid,
+  internal readonly ticks: TickGrid,
+}
+  claim @exact_references.size == @outcomes.size
+  claim every at, entry in @outcomes.entry_list() {
+    (entry.value is :banded(_)) == (@exact_references[at] is not none)
+  }
+
+// What the day holds for `symbol`, or none if it isn't among the outcomes.
+internal spec fn Day.ruling(self, symbol: Str) -> Ruling? {
+  opaque
+
+  match try @outcomes.get(symbol) {
+    :banded(band) => :banded(band, try try @exact_references.get(try @outcomes.position(symbol)))
+    :refused(refusal) => :refused(refusal)
+  }
 }
 
 // Days with the same outcomes are equal, whatever they were made from.
@@ -41,14 +55,17 @@ Day is Equal {
 pub fn Day.new(rules: Rules, closes: [Close], actions: [CorporateAction]) -> Day {
   // Each symbol is judged on all of its own rows, and on whether it looks like a stray action's.
   claim every symbol, found in result.outcomes {
-    found
-      == judge(
-        rules,
-        closes.filter(row => row.symbol == symbol),
-        actions.filter(row => row.symbol == symbol),
-        looks_like_a_stray(symbol, closes, actions),
-      ).outcome()
+    ruling = judge(
+      rules,
+      closes.filter(row => row.symbol == symbol),
+      actions.filter(row => row.symbol == symbol),
+      looks_like_a_stray(symbol, closes, actions),
+    )
+
+    found == ruling.outcome() and result.ruling(symbol) == ruling
   }
+
+  claim result.ticks == rules.ticks
 
   // An action that may have missed its instrument never leaves it with a band, and no other
   // instrument is refused for that.
@@ -71,6 +88,9 @@ pub fn Day.new(rules: Rules, closes: [Close], actions: [CorporateAction]) -> Day
   strays = stray_keys(closes_by_symbol, actions)
   var day = Day.empty(rules.ticks)
   for symbol, own_closes in closes_by_symbol {
+    invariant every done, _ in day.outcomes { closes_by_symbol.has(done) and not _rest.has(done) }
+    invariant every row in closes { _rest.has(row.symbol) or day.outcomes.has(row.symbol) }
+
     // Without these two steps, the first claim needs a long search.
     prove own_closes == closes.filter(row => row.symbol == symbol)
     prove (actions_by_symbol.get(symbol) else []) == actions.filter(row => row.symbol == symbol)
@@ -84,6 +104,10 @@ pub fn Day.new(rules: Rules, closes: [Close], actions: [CorporateAction]) -> Day
 
   // An action with no close may be a misspelled symbol, so it's reported.
   for symbol, _ in actions_by_symbol {
+    invariant every done, _ in day.outcomes {
+      closes_by_symbol.has(done) or (actions_by_symbol.has(done) and not _rest.has(done))
+    }
+
     // The closes' symbols stay in, and each action's symbol is in once it has been visited.
     invariant every row in closes { day.outcomes.has(row.symbol) }
     invariant every row in actions { _rest.has(row.symbol) or day.outcomes.has(row.symbol) }
@@ -105,6 +129,14 @@ internal fn Day.empty(ticks: TickGrid) -> Day {
 
 internal fn Day.add(edit self, symbol: Str, ruling: Ruling) {
   proved require not @outcomes.has(symbol)
+
+  claim @outcomes.get(symbol) == ruling.outcome() and @ruling(symbol) == ruling
+  claim @ticks == old @ticks
+  claim every other: Text {
+    other == symbol
+      or (@outcomes.get(other) == (old @outcomes).get(other)
+        and @ruling(other) == (old self).ruling(other))
+  }
 
   @outcomes[symbol] = ruling.outcome()
   @exact_references.push(if ruling is :banded(_, exact) { exact } else { none })
