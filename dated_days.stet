@@ -46,6 +46,24 @@ pub fn DatedDay.band(self, symbol: Str) -> Band fails Refusal {
 
 // Like `Day.set_percent`. The instrument keeps its origin.
 pub fn DatedDay.set_percent(edit self, symbol: Str, percent: Percent) fails Refusal {
+  claim if fails { identical(self, old self) }
+  claim identical(@origins, old @origins)
+
+  // Every other instrument is as it was, and each keeps its place.
+  claim @day.outcomes.keys() == (old @day).outcomes.keys() and @day.ticks == (old @day).ticks
+  claim every other: Text {
+    other == symbol
+      or (@day.outcomes.get(other) == (old @day).outcomes.get(other)
+        and @day.ruling(other) == (old @day).ruling(other))
+  }
+
+  claim @day.is_changed_from(
+    old @day,
+    symbol,
+    percent,
+    if fails refusal { some(refusal) } else { none },
+  )
+
   @day.set_percent(symbol, percent)
 }
 

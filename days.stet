@@ -186,10 +186,51 @@ pub fn Day.band(self, symbol: Str) -> Band fails Refusal {
 // Gives one instrument a band of `percent`, in place of its tier's, around the same reference. It
 // fails with the instrument's refusal if it has no band, or with the new band's.
 pub fn Day.set_percent(edit self, symbol: Str, percent: Percent) fails Refusal {
+  claim if fails { identical(self, old self) }
+
+  // Every other instrument is as it was, and each keeps its place.
+  claim @outcomes.keys() == (old @outcomes).keys() and @ticks == old @ticks
+  claim every other: Text {
+    other == symbol
+      or (@outcomes.get(other) == (old @outcomes).get(other)
+        and @ruling(other) == (old self).ruling(other))
+  }
+
+  claim @is_changed_from(
+    old self,
+    symbol,
+    percent,
+    if fails refusal { some(refusal) } else { none },
+  )
+
   reference = @band(symbol).reference
   at = @outcomes.position(symbol) else panic("it has a band")
   exact = @exact_references[at] else panic("each band has one")
   @outcomes[symbol] = :banded(bands.round_inward(@ticks, exact, reference, percent))
+}
+
+// What a change does for its own instrument. `failure` is none if the change succeeded.
+internal spec fn Day.is_changed_from(
+  self,
+  before: Day,
+  symbol: Str,
+  percent: Percent,
+  failure: Refusal?,
+) -> Bool {
+  match before.outcomes.get(symbol) {
+    none => failure == :no_close
+    some(:refused(refusal)) => failure == refusal
+    some(:banded(was)) => before.ruling(symbol) is some(:banded(same, exact))
+      and same == was
+      and if failure is some(refusal) {
+        bands.round_inward(before.ticks, exact, was.reference, percent) fails other
+          and other == refusal
+      } else {
+        bands.round_inward(before.ticks, exact, was.reference, percent) returns band
+          and @outcomes.get(symbol) == :banded(band)
+          and @ruling(symbol) == :banded(band, exact)
+      }
+  }
 }
 
 // Decides one instrument's outcome from its rows, and whether a stray action may be meant for it.
