@@ -1,7 +1,8 @@
 // The laws that span several calls. This file is only here for its proofs.
 
 import ./bands { Band, Rules }
-import ./dated_laws  // Importing them here ships them with the package.
+import ./change_laws  // Importing the other laws here ships them with the package.
+import ./dated_laws
 import ./days { Close, CorporateAction, Day, judge, looks_like_a_stray, ruling_for }
 import ./prices { Price }
 import ./references { Action }
