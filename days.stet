@@ -55,14 +55,12 @@ Day is Equal {
 pub fn Day.new(rules: Rules, closes: [Close], actions: [CorporateAction]) -> Day {
   // Each symbol is judged on all of its own rows, and on whether it looks like a stray action's.
   claim every symbol, found in result.outcomes {
-    ruling = judge(
-      rules,
-      closes.filter(row => row.symbol == symbol),
-      actions.filter(row => row.symbol == symbol),
-      looks_like_a_stray(symbol, closes, actions),
-    )
-
-    found == ruling.outcome() and result.ruling(symbol) == ruling
+    own_closes = closes.filter(row => row.symbol == symbol)
+    own_actions = actions.filter(row => row.symbol == symbol)
+    is_like_stray = looks_like_a_stray(symbol, closes, actions)
+    judge(rules, own_closes, own_actions, is_like_stray) returns _
+      and found == judge(rules, own_closes, own_actions, is_like_stray).outcome()
+      and result.ruling(symbol) == judge(rules, own_closes, own_actions, is_like_stray)
   }
 
   claim result.ticks == rules.ticks
