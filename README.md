@@ -154,6 +154,36 @@ For another source, provide the ports `DatedPriceFile` and `DatedActionFeed`. If
 the data, call `DatedDay.new(rules, window, closes, actions)`. In a `DatedAction`, an `action` of
 none stands for a kind that can't be adjusted for.
 
+## Changing one instrument's percentage
+`set_percent` gives one instrument a band of another percentage, in place of its tier's, around the
+same exact reference. It can be any percentage that a tier can have, and no file is read.
+
+```stet
+import market/price_bands { Day }
+
+fn widen_acme(edit day: Day) {
+  day.set_percent("ACME", 20)  // This fails with a Refusal, and changes nothing, if it can't.
+  band = day.band("ACME")
+  Console.print("{band.lower} to {band.upper}")  // 78.64000000 to 117.95000000
+  Console.print("{band.percent}% around {band.reference}")  // 20.0000% around 98.30000000
+}
+```
+
+Keep the day in a `var`, and call that as `widen_acme(edit day)`. In a dated day, call
+`dated.set_percent` in the same way. `dated.day` then has the new band, and `dated.origins` stays as
+it was.
+
+- If the instrument has no band, the change fails with its refusal, or with `no_close` if it isn't
+  among the outcomes. So it can't give a band to one that had `no_tick_in_band` at its tier.
+- If the new band would have no tick, or be too large, it fails with `no_tick_in_band` or
+  `too_large`, and the instrument keeps the band that it had.
+- Only its last successful change counts, and a day that's made afresh starts from the tiers again.
+- Only the day that you call it on changes. A copy of the day or of a band from before the change
+  keeps the old edges, so give your order check the changed day.
+
+A `Day` keeps private fields for this. `==` ignores them, but a pattern has to be written as
+`Day { outcomes, .. }`.
+
 ## Testing your order checks
 A test in a .tests file that says `with price_bands` gets a fake price file and a fake action feed,
 both empty at first.
@@ -223,8 +253,19 @@ These hold for every tick grid, table of tiers, close and list of actions, unles
 - `day.band` gives that symbol's own band or refusal, and `no_close` for one that wasn't listed. So
   does `dated.band`.
 - `band.contains` is true just from the lower edge to the upper one, inclusive.
-- So a price that passes is within its tier's percentage of the adjusted close, and if the symbol
-  has a band, every tick that's within that percentage passes.
+- So until its symbol's percentage is changed, a price that passes is within its tier's percentage
+  of the adjusted close, and if the symbol has a band, every tick that's within that passes.
+
+**A change of percentage,** in a dated or an undated day, after any earlier changes
+- The band shows the new percentage and the same reference, and both edges are on the grid. A price
+  that passes is within that percentage of the exact adjusted close, and every tick that's within it
+  passes.
+- For an instrument with no band, it fails with its refusal, or `no_close` if it isn't listed.
+  Otherwise it succeeds unless `no_tick_in_band` or `too_large` really applies to the new band.
+- Every other instrument stays as it was. So do the order of the outcomes, and all the origins.
+- A change that fails changes nothing.
+- An instrument is as it would be if only its own last successful change had been made.
+- It can't overflow or panic.
 
 **Loading**
 - `load` and `load_dated` give a day just when both sources answer with rows, and the day is made
@@ -251,7 +292,7 @@ Only tested:
 - Which CSV texts are accepted, how their cells become symbols, dates, numbers and actions, and
   the line number of a bad row or a cut.
 - The `problem` that a `LoadError` gives, and that a path can't leave the folder.
-- The order of `day.outcomes`.
+- The order of `day.outcomes` in a new day, and which days are `==`.
 - The messages and the fakes.
 
 Checked at run time, where you make one: a `Price` or a `Percent` isn't negative, and `Shares` is at
