@@ -22,7 +22,6 @@ pub fn only_the_last_change_counts(day: Day, changes: [Change], symbol: Text) ->
 
   var changed = copy day, last: Percent? = none
   for change in changes {
-    invariant changed.ticks == day.ticks
     invariant has_only_the_last(changed, day, symbol, last)
 
     changed.set_percent(change.symbol, change.percent) catch _ { continue }
@@ -46,7 +45,6 @@ pub fn only_the_last_dated_change_counts(
 
   var changed = copy dated, last: Percent? = none
   for change in changes {
-    invariant changed.day.ticks == dated.day.ticks and identical(changed.origins, dated.origins)
     invariant has_only_the_last(changed.day, dated.day, symbol, last)
 
     changed.set_percent(change.symbol, change.percent) catch _ { continue }

@@ -107,7 +107,7 @@ pub proof fn order_is_ignored(close_date: Date, a: [DatedAction], b: [DatedActio
     known_a.count_of(applied) == known_b.count_of(applied)
   } by {
     each_row_counts_once(a, close_date, applied)
-    each_row_counts_once(b, close_date, applied)
+    each_row_counts_once(b, close_date, applied)  // The same holds for both lists.
   }
 
   prove is_permutation(known_a, known_b)
