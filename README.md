@@ -216,10 +216,10 @@ These hold for every tick grid, table of tiers, close and list of actions, unles
 - Both edges are inside the unrounded band, which comes from the exact adjusted reference and its
   tier's percentage, and no tick in the unrounded band is left out.
 - The lower edge is above 0, and never exceeds the upper edge.
-- `rules.band` gives a band unless one of the first table's last three refusals really applies. A
-  fraction "doesn't fit" if the splits' old or new shares multiply to 2^63 or more, or if the upper
-  edge's numerator needs over 128 bits. At 10%, that takes a close times old shares of about
-  3 × 10^24.
+- `rules.band` gives a band unless `no_value_left`, `no_tick_in_band` or `too_large` really applies.
+  The exact fraction "doesn't fit" if the splits' old or new shares, as they're written, multiply to
+  2^63 or more. Nor does it if the upper edge's numerator needs over 128 bits, which at 10% takes a
+  close times old shares of about 3 × 10^24.
 - A table of ticks or tiers is accepted just when it's valid, and a refusal names its first bad row.
 
 **An undated day**
@@ -227,8 +227,9 @@ These hold for every tick grid, table of tiers, close and list of actions, unles
   and from whether a stray action's symbol looks like its own. No other row affects it.
 - An instrument never gets a band while a stray action's symbol looks like its own, and never gets
   `unmatched_action` otherwise.
-- Each of its table's first four refusals is given just when it's the first that applies. Any other
-  symbol gets what `rules.band` gives for its close and all of its actions.
+- Each refusal from `no_close` down to `repeated_action` in its table is given just when it's the
+  first that applies. Any other symbol gets what `rules.band` gives for its close and all of its
+  actions.
 - Reordering the closes or the actions changes no band and no refusal.
 - The calculation, from building the tables to checking an order, can't overflow or panic.
 
@@ -240,13 +241,14 @@ These hold for every tick grid, table of tiers, close and list of actions, unles
 - A band takes in each of its instrument's actions from after its close up to the trading date,
   exactly once, and no other. Its origin lists just those, oldest first, with each ex-date's
   dividends before its splits.
-- The first three points under "A band" hold for the exact reference that those actions give.
+- What "A band" says of the edges holds for the exact reference that those actions give.
 - An instrument never gets a band while a stray action that looks like it would be due.
-- Each of the six refusals down to `repeated_action` is given just when it's the first that applies.
-  Any other instrument gets a band unless one of the rest really applies, and the first action that
-  leaves no value or doesn't fit decides between those two.
-- Rows that are left out change nothing. Reordering the closes or the actions changes no band, no
-  origin and no refusal.
+- Each refusal from `no_close` down to `repeated_action` in its table is given just when it's the
+  first that applies. Any other instrument gets a band unless `no_value_left`, `no_tick_in_band` or
+  `too_large` really applies. If several of its actions go wrong, the first gives the refusal.
+- Once the files are read, rows that are left out change nothing. A bad row still fails the load
+  whatever its date, even an announced dividend that has no amount yet.
+- Reordering the closes or the actions changes no band, no origin and no refusal.
 - The calculation can't overflow or panic.
 
 **An order check**
@@ -273,7 +275,8 @@ These hold for every tick grid, table of tiers, close and list of actions, unles
 - `CsvFolder` gives rows just when the file that you named was read and its text was accepted. So a
   read that failed or was canceled is never taken for a day without actions.
 - It never gives rows from a file that doesn't end with a line break.
-- It gives as many rows as the file has below its header.
+- It gives as many rows as the file has below its header. Those are CSV rows, so lines that fall
+  between two stray quotes can be read as one cell.
 
 ## Where the proofs stop
 - **The sources are believed.** Nothing can show that a provider of your own returned every row,
@@ -285,7 +288,8 @@ These hold for every tick grid, table of tiers, close and list of actions, unles
   `no_close`. So have someone look at each `no_close` in `day.outcomes` before trading starts.
 - **In a dated day, an old close keeps a spelling listed.** If `BRK-B` has closes from months ago
   and `BRK.B` has yesterday's, a split for `BRK-B` isn't stray. `BRK.B` gets an unadjusted band, and
-  `BRK-B` gets `stale_close`. So look at each of those too.
+  `BRK-B` gets `stale_close`. So look at each of those too. If `BRK-B` has a close from the earliest
+  date or later, both get bands, and no refusal warns you.
 - **The claims of Stet's own libraries are assumed,** including those for CSV and `u128`.
 
 Only tested:
