@@ -1,10 +1,7 @@
 # Notes
 
 ## Open questions
-- Is one edit to old programs acceptable? Those that change no percentage are meant to need none,
-  but the pattern `Day { outcomes }` now has to be `Day { outcomes, .. }`, as the compiler says. A
-  change needs the tick grid and the exact references, and a new field in `Day`, or in any type that
-  it holds, has that effect on its patterns. For now they're in `Day`, which few would take apart.
+None.
 
 ## Rules that must always hold
 1. Every band edge is a price that I can trade at: it's on the tick grid that applies at that price.
