@@ -7,6 +7,7 @@ import ../samples { sample_rules }
 
 const feed_header = "symbol,action,new_shares,old_shares,amount"
 const cut_off = "there's no line break at the end, so the file may have been cut off"
+const broken_cell = "a quoted cell holds a line break, or has a stray quote"
 
 fn disk_with_files() -> FakeDisk {
   var disk = FakeDisk.new()
@@ -120,6 +121,27 @@ test "wherever a file is cut, unless it's just after a line break, the load says
 test "a cut just after a line break is seen if that's inside a quoted cell" {
   Fs.write_file("data/closes.csv", "symbol,close,note\nACME,1,\"a\n")
   expect load() fails LoadError { path: "closes.csv", problem: :invalid(2, _) }
+}
+
+test "two stray quotes don't swallow the splits between them" {
+  Fs.write_file("data/closes.csv", "symbol,close\nA,100\nB,100\nC,100\n")
+  rows = "A,split,2,1,,\"x\nB,split,2,1,,y\nC,split,2,1,,z\"\n"
+  Fs.write_file("data/actions.csv", "{feed_header},note\n{rows}")
+  expect message("actions.csv") == "actions.csv, line 2: {broken_cell}"
+}
+
+test "a stray quote in the header doesn't swallow the first row" {
+  Fs.write_file("data/actions.csv", "{feed_header},\"note\nA,split,2,1,,x\"\n")
+  expect message("actions.csv") == "actions.csv, line 1: {broken_cell}"
+}
+
+test "a quoted cell can hold commas and quotes" {
+  end = each("\n", "\r\n")
+  row = `"A",split,2,1,,"two, for ""one"""`
+  Fs.write_file("data/closes.csv", "symbol,close{end}A,100{end}")
+  Fs.write_file("data/actions.csv", "{feed_header},note{end}{row}{end}")
+  band = load().band("A")
+  expect band.lower == 45 and band.upper == 55
 }
 
 // Loads files with these rows, and describes each symbol's band or refusal.

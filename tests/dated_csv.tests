@@ -165,6 +165,22 @@ test "a row that would be left out still has to be well formed" {
   expect load() fails LoadError { path: "closes.csv", problem: :invalid(3, _) }
 }
 
+test "two stray quotes in cells that aren't read don't swallow a split" {
+  write_files(
+    ["B,2027-01-06,100"],
+    [`A,2026-10-07,spinoff,,,"x`, "B,2027-01-07,split,2,1,", `C,2027-03-07,spinoff,,,z"`],
+  )
+
+  expect load() fails LoadError { path: "actions.csv", problem: :invalid(2, _) }
+}
+
+test "two stray quotes don't swallow the latest close" {
+  write_files([], [])
+  rows = "B,2027-01-06,7,\nA,2027-01-05,80,\"\nA,2027-01-06,100,\"\n"
+  Fs.write_file("data/closes.csv", "symbol,date,close,note\n{rows}")
+  expect load() fails LoadError { path: "closes.csv", problem: :invalid(3, _) }
+}
+
 test "wherever a dated file is cut, unless it's just after a line break, there are no bands" {
   write_files(["ÅF,2027-01-06,148.30"], ["ÅF,2027-01-07,dividend,,,0.85"])
   path = each("closes.csv", "actions.csv")
