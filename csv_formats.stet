@@ -60,7 +60,7 @@ const trimmed = csv.RecordOptions { trim_cells: true }
 
 pub fn parse_closes(text: Str) -> List<Close> fails BadLine {
   claim if succeeds { result.size == row_count(text) }
-  claim if succeeds { is_ended(text) }
+  claim if succeeds { is_ended(text) and has_one_line_rows(text) }
 
   parse_rows<CloseRow>(text).map(((_, row)) => Close { symbol: row.symbol, price: row.close })
 }
@@ -68,7 +68,7 @@ pub fn parse_closes(text: Str) -> List<Close> fails BadLine {
 pub fn parse_actions(text: Str) -> List<CorporateAction> fails BadLine {
   // No row is skipped, and a repeated one isn't merged, since a Day has to see it to refuse it.
   claim if succeeds { result.size == row_count(text) }
-  claim if succeeds { is_ended(text) }
+  claim if succeeds { is_ended(text) and has_one_line_rows(text) }
 
   parse_rows<ActionRow>(text)
     .map(((line, row)) => CorporateAction { symbol: row.symbol, action: row.to_action(line) })
@@ -76,7 +76,7 @@ pub fn parse_actions(text: Str) -> List<CorporateAction> fails BadLine {
 
 pub fn parse_dated_closes(text: Str) -> List<DatedClose> fails BadLine {
   claim if succeeds { result.size == row_count(text) }
-  claim if succeeds { is_ended(text) }
+  claim if succeeds { is_ended(text) and has_one_line_rows(text) }
 
   read_rows(text, csv.column_names<DatedCloseRow>(), reader => {
     row = reader.decode<DatedCloseRow>(trimmed)
@@ -87,7 +87,7 @@ pub fn parse_dated_closes(text: Str) -> List<DatedClose> fails BadLine {
 pub fn parse_dated_actions(text: Str) -> List<DatedAction> fails BadLine {
   // A row of an unknown kind is kept too, since its instrument has to be refused if it's due.
   claim if succeeds { result.size == row_count(text) }
-  claim if succeeds { is_ended(text) }
+  claim if succeeds { is_ended(text) and has_one_line_rows(text) }
 
   read_rows(text, csv.column_names<ActionRow>() + csv.column_names<DatedActionRow>(), reader => {
     row = reader.decode<DatedActionRow>(trimmed)
@@ -132,7 +132,7 @@ fn ActionRow.to_action(self, line: Int) -> Action fails BadLine {
 // Returns each row with its line number.
 fn parse_rows<Row: csv.Csv + Owned>(text: Str) -> List<(Int, Row)> fails BadLine {
   claim if succeeds { result.size == row_count(text) }
-  claim if succeeds { is_ended(text) }
+  claim if succeeds { is_ended(text) and has_one_line_rows(text) }
 
   read_rows(text, csv.column_names<Row>(), reader => (reader.line, reader.decode<Row>(trimmed)))
 }
@@ -147,7 +147,7 @@ fn read_rows<Row: Owned>(
   proved require not columns.is_empty()
 
   claim if succeeds { result.size == row_count(text) }
-  claim if succeeds { is_ended(text) }
+  claim if succeeds { is_ended(text) and has_one_line_rows(text) }
 
   // CSV doesn't ask for a last line break, but without one, 148.30 that's cut to 14 would be read.
   if not text.ends_with("\n") { fail cut_off(text) }
@@ -200,3 +200,12 @@ spec fn row_count(text: Str) -> Int { csv.table_of(csv.without_bom(text, true), 
 
 // Whether the last line was written to its end. If it wasn't, its last cell may be only a part.
 spec fn is_ended(text: Str) -> Bool { text.bytes.last() == '\n' }
+
+// Whether no cell holds a line break, even in the header. One that did could hide whole rows.
+spec fn has_one_line_rows(text: Str) -> Bool {
+  every row in csv.table_of(csv.without_bom(text, true), ',') { is_one_line(row) }
+}
+
+spec fn is_one_line(row: [List<u8>]) -> Bool {
+  every cell in row { not cell.has('\n') and not cell.has('\r') }
+}

@@ -253,3 +253,67 @@ test "the other rules for rows still apply to dated closes" {
   row = each("BOLT,-1\n", "BOLT,n/a\n", "BOLT,1.000000001\n", " ,5\n", "B\u{a0},5\n", "BOLT,14")
   expect parse_dated_closes("date,symbol,close\n2027-01-05,{row}") fails BadLine { line: 2, .. }
 }
+
+// Each kind of file, with a good row for the symbol `@`.
+table Layout    | columns: Str                                         | row: Str {
+  closes        | "symbol,close"                                       | "@,100"
+  actions       | "symbol,action,new_shares,old_shares,amount"         | "@,split,2,1,"
+  dated_closes  | "symbol,date,close"                                  | "@,2027-01-06,100"
+  dated_actions | "symbol,ex_date,action,new_shares,old_shares,amount" | "@,2027-01-07,spinoff,,,"
+}
+
+fn Layout.symbols_in(self, text: Str) -> List<Text> {
+  match self {
+    :closes => parse_closes(text).map(row => row.symbol)
+    :actions => parse_actions(text).map(row => row.symbol)
+    :dated_closes => parse_dated_closes(text).map(row => row.symbol)
+    :dated_actions => parse_dated_actions(text).map(row => row.symbol)
+  }
+}
+
+table Note | cell: Str    | is_whole: Bool {
+  empty    | ""           | true
+  plain    | "x"          | true
+  quoted   | `"x, ""y"""` | true
+  quote    | `"`          | false
+  opens    | `"x`         | false
+  closes   | `x"`         | false
+  with_cr  | "\"x\ry\""   | false
+}
+
+data NotedLine { note: Note, is_after_blank: Bool }
+
+test "each line is a row of its own, or the file fails at the first that isn't" (
+  heading: NotedLine,
+  below: List<NotedLine>,
+  layout: Layout,
+  is_note_first: Bool,
+  is_crlf: Bool,
+) {
+  var lines = List<Text>(), first_bad: Int? = none
+  for at, line in [heading] + below {
+    if line.is_after_blank { lines.push("") }
+    cells = if at == 0 { "{layout.columns}" } else { layout.row.replace("@", "S{at}") }
+    lines.push(if is_note_first { "{line.note.cell},{cells}" } else { "{cells},{line.note.cell}" })
+    if first_bad is none and not line.note.is_whole { first_bad = lines.size }
+  }
+
+  end = if is_crlf { "\r\n" } else { "\n" }
+  text = "{lines.join(end)}{end}"
+  if first_bad is some(line) {
+    expect layout.symbols_in(text) fails BadLine { line, .. }
+  } else {
+    expect layout.symbols_in(text) == List.filled_by(below.size, at => "S{at + 1}")
+  }
+}
+
+test "a line break in any cell fails the file at the line where that cell begins" {
+  layout = each(Layout.all)
+  row = "{layout.row.replace("@", "A")},x"
+  var grid = ["{layout.columns},note", row, row].map(line => line.split(',').map(cell => "{cell}"))
+  at = each(0..grid.size)
+  edit cell = grid[at][each(0..grid[0].size)]
+  cell = "\"{cell}{each("\n", "\r", "\r\n")}\""
+  text = grid.map(cells => "{cells.join(",")}\n").join("")
+  expect layout.symbols_in(text) fails BadLine { line: at + 1, .. }
+}
