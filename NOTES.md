@@ -27,6 +27,7 @@ None.
 12. A change to one instrument's percentage leaves every other instrument as it was.
 13. A change that fails changes nothing.
 14. Only an instrument's last successful change counts. Earlier ones leave no trace.
+15. In a file that loads, each line below the header that isn't blank is a row of its own.
 
 Rules 10 and 11 are for dated days, and the rest hold for dated and undated days alike. After a
 change, the unrounded band is the new percentage around the same exact reference.

@@ -53,6 +53,10 @@ up to 4 places.
 Each file has to end with a line break (LF or CRLF), even if it has only its header. One that doesn't
 may have been cut off, so it fails the load as a bad row does, with the number of its last line.
 
+A row is one line. A quoted cell can hold commas and quotes, but one that holds an LF or a CR fails
+the load, with the number of the line where it begins. That goes for the header and for columns that
+are ignored too, since two stray quotes would otherwise swallow the rows between them.
+
 If either file can't be read in full, `load` fails with a `LoadError` that names it. Otherwise
 `day.outcomes` has each symbol's band, or else its `Refusal`:
 
@@ -275,8 +279,8 @@ These hold for every tick grid, table of tiers, close and list of actions, unles
 - `CsvFolder` gives rows just when the file that you named was read and its text was accepted. So a
   read that failed or was canceled is never taken for a day without actions.
 - It never gives rows from a file that doesn't end with a line break.
-- It gives as many rows as the file has below its header. Those are CSV rows, so lines that fall
-  between two stray quotes can be read as one cell.
+- It gives as many rows as the file has CSV rows below its header, and never gives any from a file
+  in which a cell holds an LF or a CR, even in the header.
 
 ## Where the proofs stop
 - **The sources are believed.** Nothing can show that a provider of your own returned every row,
@@ -294,7 +298,8 @@ These hold for every tick grid, table of tiers, close and list of actions, unles
 
 Only tested:
 - Which CSV texts are accepted, how their cells become symbols, dates, numbers and actions, and
-  the line number of a bad row or a cut.
+  the line number of a bad row or a cut. The proofs count CSV rows and not lines, so it's also only
+  tested that each line that isn't blank becomes one.
 - The `problem` that a `LoadError` gives, and that a path can't leave the folder.
 - The order of `day.outcomes` in a new day, and which days are `==`.
 - The messages and the fakes.

@@ -154,7 +154,7 @@ fn read_rows<Row: Owned>(
 
   var rows = List<Row>()
   {
-    var reader = csv.named_reader(text, ',')
+    var reader = read_header(text)
 
     // Checked even if there are no rows, so that the wrong file isn't a day without actions.
     for column in columns {
@@ -166,10 +166,12 @@ fn read_rows<Row: Owned>(
     // So there was a header.
     prove reader.names.any(name => name.trim() == columns[0])
 
-    while reader.next() {
+    while next_row(edit reader) {
       invariant rows.size + csv.table_of(reader.remaining(), ',').size == row_count(text)
+      invariant has_one_line_rows(text) == are_one_line(csv.table_of(reader.remaining(), ','))
 
       rows.push(convert(reader))
+      refuse_line_breaks(reader)
     }
   } catch e {
     fail match e {
@@ -180,6 +182,54 @@ fn read_rows<Row: Owned>(
   }
 
   rows
+}
+
+fn read_header(text: Str) -> csv.Reader fails csv.ParseError | BadLine {
+  claim if succeeds and result.names.size > 0 {
+    has_one_line_rows(text) == are_one_line(csv.table_of(result.remaining(), ','))
+  }
+
+  // It's read as a plain row first, since `named_reader` can't say where a bad one began.
+  var plain = csv.reader(text, ',')
+  if next_row(edit plain) { refuse_line_breaks(plain) }
+  csv.named_reader(text, ',')
+}
+
+// Like `reader.next`, but a fault below a row's first line is put down to the cell that led there.
+fn next_row(edit reader: csv.Reader) -> Bool fails csv.ParseError | BadLine {
+  proved require reader.separator_byte() == ',' and not reader.is_exact()
+
+  spec before = csv.table_of((old reader).remaining(), ',')
+
+  claim if succeeds and result {
+    are_one_line(before)
+      == (has_no_break(reader.row) and are_one_line(csv.table_of(reader.remaining(), ',')))
+  }
+
+  has_row = reader.next() catch bad {
+    if bad.line > reader.line { fail broken_cell(reader.line) }
+    fail bad
+  }
+
+  prove if has_row {
+    before[0].size == reader.row.size
+      and every at, cell in reader.row { cell.bytes == before[0][at] }
+  }
+
+  prove if has_row { is_one_line(before[0]) == has_no_break(reader.row) }
+  has_row
+}
+
+// CSV allows a line break between quotes, but then two stray ones would swallow the rows between.
+fn refuse_line_breaks(reader: csv.Reader) fails BadLine {
+  claim succeeds == has_no_break(reader.row)
+
+  if reader.row.any(cell => cell.has('\n') or cell.has('\r')) { fail broken_cell(reader.line) }
+}
+
+// A row's first cell that holds a line break always begins on the row's own first line.
+fn broken_cell(line: Int) -> BadLine {
+  BadLine { line, reason: "a quoted cell holds a line break, or has a stray quote" }
 }
 
 // Names the last line of a file that stops partway through it, after `text`.
@@ -203,9 +253,17 @@ spec fn is_ended(text: Str) -> Bool { text.bytes.last() == '\n' }
 
 // Whether no cell holds a line break, even in the header. One that did could hide whole rows.
 spec fn has_one_line_rows(text: Str) -> Bool {
-  every row in csv.table_of(csv.without_bom(text, true), ',') { is_one_line(row) }
+  are_one_line(csv.table_of(csv.without_bom(text, true), ','))
+}
+
+spec fn are_one_line(rows: [List<List<u8>>]) -> Bool {
+  every row in rows { is_one_line(row) }
 }
 
 spec fn is_one_line(row: [List<u8>]) -> Bool {
   every cell in row { not cell.has('\n') and not cell.has('\r') }
+}
+
+spec fn has_no_break(row: [Text]) -> Bool {
+  every cell in row { not cell.bytes.has('\n') and not cell.bytes.has('\r') }
 }

@@ -96,9 +96,9 @@ test "a column that's there twice fails the file" {
   expect parse_closes("symbol,close,{each("close", " close")}\nACME,1,2\n") fails BadLine { .. }
 }
 
-test "a line number counts blank lines, and line breaks inside quotes" {
+test "a line number counts blank lines" {
   row = each("BOLT,split,2,,", "BOLT,dividend,,,", "BOLT,split,0,1,", "BOLT,split")
-  text = "note,{header}\n\"A\nB\",ACME,split,2,1,\n,{row}\n"
+  text = "note,{header}\n\"A B\",ACME,split,2,1,\n\n,{row}\n"
   expect parse_actions(text) fails BadLine { line: 5, .. }
 }
 

@@ -98,7 +98,7 @@ test "a feed that was cut off at the end of its header isn't a day without actio
 }
 
 // Good files, with every kind of cell that a cut could land in.
-const whole_closes = "\u{feff}note,symbol,close\n\"a\nb\",ACME,148.30\n\n€𝄞,ÅF,\n,\"BRK B\", 12 \n"
+const whole_closes = "\u{feff}note,symbol,close\n\"a,b\",ACME,148.30\n\n€𝄞,ÅF,\n,\"BRK B\", 12 \n"
 const whole_feed = "{feed_header}\nACME,split,21,20,\n\n\"ÅF\",dividend,,,0.85\n"
 
 test "wherever a file is cut, unless it's just after a line break, the load says so" {
