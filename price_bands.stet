@@ -95,6 +95,18 @@ pub fn load(rules: Rules, closes_path: Str, actions_path: Str) -> Day fails Load
     }
   }
 
+  // The feed gave those rows both before the closes were read and after, so they're of one version.
+  claim before PriceFile.read_closes(_) { ActionFeed.read_actions(actions_path) called }
+  claim if succeeds {
+    after PriceFile.read_closes(_) returned _ { ActionFeed.read_actions(actions_path) returned :ok(_) }
+  }
+
+  claim if succeeds {
+    every ActionFeed.read_actions returned answer {
+      every ActionFeed.read_actions returned other { answer is :ok(a) and other is :ok(b) and is_permutation(a, b) }
+    }
+  }
+
   // It only fails if a source was asked and gave no rows, and then it names that source's path.
   claim if fails error {
     (error.path == closes_path and gave_no_closes(closes_path))
@@ -160,6 +172,18 @@ pub fn load_dated(rules: Rules, window: Window, closes_path: Str, actions_path: 
           and second_path == actions_path
           and identical(result, DatedDay.new(rules, window, close_rows, action_rows))
       }
+    }
+  }
+
+  // The feed gave those rows both before the closes were read and after, so they're of one version.
+  claim before DatedPriceFile.read_dated_closes(_) { DatedActionFeed.read_dated_actions(actions_path) called }
+  claim if succeeds {
+    after DatedPriceFile.read_dated_closes(_) returned _ { DatedActionFeed.read_dated_actions(actions_path) returned :ok(_) }
+  }
+
+  claim if succeeds {
+    every DatedActionFeed.read_dated_actions returned answer {
+      every DatedActionFeed.read_dated_actions returned other { answer is :ok(a) and other is :ok(b) and is_permutation(a, b) }
     }
   }
 

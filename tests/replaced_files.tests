@@ -2,10 +2,11 @@
 
 import grants
 import price_bands {
-  ActionFeed, CsvFolder, DatedActionFeed, DatedPriceFile, Day, LoadError, PriceFile, Window,
+  ActionFeed, Close, CorporateAction, CsvFolder, DatedAction, DatedActionFeed, DatedClose,
+  DatedPriceFile, Day, LoadError, PriceFile, Window,
 }
 import system { FakeDisk }
-import ../samples { date, january, sample_rules }
+import ../samples { date, january, sample_rules, split }
 
 const changed = "the files changed during the load"
 
@@ -22,18 +23,15 @@ fn disk_with_versions() -> FakeDisk {
 
 with Fs, Disk, FileInfo, FileControl = disk_with_versions()
 
-// Passes each read on to the folder `from`, and after `reads_left` of them, to the folder `to`.
-shared data Turns { from: Text, to: Text, reads_left: Int }
+// Leads to the folder `from` for the first read, and to the folder `to` after that.
+shared data Turns { from: Text, to: Text }
 
 port Link {
   follow(path: Str) -> Text
 }
 
 Turns is Link {
-  fn follow(edit self, path: Str) -> Text {
-    @reads_left -= 1
-    "{if @reads_left >= 0 { @from } else { @to }}/{path}"
-  }
+  fn follow(edit self, path: Str) -> Text { "{replace(edit @from, copy @to)}/{path}" }
 }
 
 data Linked {}
@@ -62,25 +60,30 @@ Linked is DatedActionFeed {
   }
 }
 
-fn load(is_dated: Bool, from: Str, to: Str, reads_left: Int) -> Day {
-  window = Window.new(trading_date: january(7), earliest_date: date("2026-12-29"))
+fn window() -> Window {
+  Window.new(trading_date: january(7), earliest_date: date("2026-12-29"))
+}
+
+fn load(is_dated: Bool) -> Day {
+  if is_dated {
+    price_bands.load_dated(sample_rules(), window(), "closes.csv", "actions.csv").day
+  } else {
+    price_bands.load(sample_rules(), "closes.csv", "actions.csv")
+  }
+}
+
+fn load_linked(is_dated: Bool, from: Str, to: Str) -> Day {
   folder = CsvFolder { folder: grants.readable("data") }
   with PriceFile, ActionFeed, DatedPriceFile, DatedActionFeed = folder {
-    with Link = Turns { from, to, reads_left } {
-      with PriceFile, ActionFeed, DatedPriceFile, DatedActionFeed = Linked {} {
-        if is_dated {
-          price_bands.load_dated(sample_rules(), window, "closes.csv", "actions.csv").day
-        } else {
-          price_bands.load(sample_rules(), "closes.csv", "actions.csv")
-        }
-      }
+    with Link = Turns { from, to } {
+      with PriceFile, ActionFeed, DatedPriceFile, DatedActionFeed = Linked {} { load(is_dated) }
     }
   }
 }
 
 test "a switch between the reads of the two files doesn't mix their versions" {
   (from, to) = each(("old", "new"), ("new", "old"))
-  expect load(is_dated: each(false, true), from, to, reads_left: 1) fails LoadError {
+  expect load_linked(is_dated: each(false, true), from, to) fails LoadError {
     path: "actions.csv",
     problem: :unreadable(changed),
   }
@@ -88,6 +91,94 @@ test "a switch between the reads of the two files doesn't mix their versions" {
 
 test "with no switch, each version gives its band" {
   folder = each("old", "new")
-  band = load(is_dated: each(false, true), folder, folder, reads_left: 1).band("A")
+  band = load_linked(is_dated: each(false, true), folder, folder).band("A")
   expect band.lower == 45 and band.upper == 55
+}
+
+// With so few values, two versions often have the same rows, or differ in just one.
+type Symbol = a | b
+type Move = halve | pay
+data Version { is_high: [Bool; 2], moves: List<(Symbol, Move)> }
+
+fn Version.closes(self) -> List<Close> {
+  Symbol.all.map(symbol => Close {
+    symbol: symbol.name,
+    price: if @is_high[Int(symbol)] { 100 } else { 50 },
+  })
+}
+
+fn Version.actions(self) -> List<CorporateAction> {
+  @moves.map(((symbol, move)) => CorporateAction {
+    symbol: symbol.name,
+    action: if move is :halve { split(2, 1) } else { :dividend(4) },
+  })
+}
+
+fn Version.day(self) -> Day { Day.new(sample_rules(), @closes(), @actions()) }
+
+// Provides `first` for `switch_at` reads, and then `second`. Like a database that isn't asked to
+// sort, it may list the same rows in another order each time.
+shared data Versions { first: Version, second: Version, switch_at: Int, reads: Int = 0 }
+
+fn Versions.next(edit self) -> Version {
+  @reads += 1
+  edit version = if @reads <= @switch_at { @first } else { @second }
+  if version.moves.pop() is some(last) { version.moves.insert(0, last) }
+  version
+}
+
+Versions is PriceFile {
+  fn read_closes(edit self, _path: Str) -> PriceFile.read_closes { :ok(@next().closes()) }
+}
+
+Versions is ActionFeed {
+  fn read_actions(edit self, _path: Str) -> ActionFeed.read_actions { :ok(@next().actions()) }
+}
+
+Versions is DatedPriceFile {
+  fn read_dated_closes(edit self, _path: Str) -> DatedPriceFile.read_dated_closes {
+    :ok(@next()
+      .closes()
+      .map(row => DatedClose { symbol: row.symbol, date: january(6), price: row.price }))
+  }
+}
+
+Versions is DatedActionFeed {
+  fn read_dated_actions(edit self, _path: Str) -> DatedActionFeed.read_dated_actions {
+    :ok(@next()
+      .actions()
+      .map(row => DatedAction { symbol: row.symbol, ex_date: january(7), action: row.action }))
+  }
+}
+
+test "whenever the files are replaced, a load gives one version's day, or says that they changed" (
+  first: Version,
+  second: Version,
+) {
+  for is_dated in [false, true] {
+    for switch_at in 0..5 {
+      with PriceFile, ActionFeed, DatedPriceFile, DatedActionFeed = Versions {
+        first,
+        second,
+        switch_at,
+      } {
+        day = load(is_dated) catch LoadError(e) {
+          expect e.problem == :unreadable(changed) and 0 < switch_at < PriceFile.reads
+          continue
+        }
+
+        expect day == first.day() or day == second.day()
+      }
+    }
+  }
+}
+
+test "sources that keep their rows give their day, in whatever order they list them" (
+  only: Version,
+  is_dated: Bool,
+) {
+  var versions = Versions { first: only, second: only, switch_at: 0 }
+  with PriceFile, ActionFeed, DatedPriceFile, DatedActionFeed = edit versions {
+    expect load(is_dated) == only.day()
+  }
 }
