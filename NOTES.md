@@ -14,7 +14,8 @@ None.
 6. I never get a band from a close that should have been adjusted and wasn't. If the feed can't be
    read in full there are no bands, and an instrument that can't have a band says why. That's as far
    as the input allows: a cut exactly between two rows can't be seen, nor can a misspelling that
-   doesn't look like its symbol, nor a feed that doesn't reach back to the earliest date.
+   doesn't look like its symbol, nor a feed that doesn't reach back to the earliest date, nor files
+   that are replaced one at a time, or twice within a load.
 7. An instrument gets its band unless one of the refusals really applies to it.
 8. Wherever a good file is cut, unless it's just after a line break, I get no bands.
 9. An instrument never gets a band while a stray action's symbol looks like its own, and never gets
@@ -28,6 +29,7 @@ None.
 13. A change that fails changes nothing.
 14. Only an instrument's last successful change counts. Earlier ones leave no trace.
 15. In a file that loads, each line below the header that isn't blank is a row of its own.
+16. If both files are replaced together once during a load, I get one version's day, or none.
 
 Rules 10 and 11 are for dated days, and the rest hold for dated and undated days alike. After a
 change, the unrounded band is the new percentage around the same exact reference.
@@ -81,3 +83,6 @@ change, the unrounded band is the new percentage around the same exact reference
   and exact references don't count, so the same change can give two equal days different edges.
 - A file that the disk is too slow to read is reported as `unreadable`, since the system only says
   that it's busy. A read that's canceled, or starts after its task's time is up, is `canceled`.
+- If neither file can be read, the failure names the price file, unless the feed used up the time.
+- A load whose feed changes fails at once, and doesn't try again. In a dated day, that goes even for
+  a change to rows that would be left out.

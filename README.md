@@ -83,6 +83,24 @@ data, call `Day.new(rules, closes, actions)`, or `rules.band(close, actions)` fo
 `rules.ticks` has `has`, `round_up` and `round_down` for your own prices. None of those needs a
 grant. demo/main.stet is a longer example, with an order check.
 
+## Replacing the files
+Write both new files in a new folder, and then switch a link to it in one step. Here the program
+reads the link `data`:
+
+    ln -s 2027-01-07 data.next && mv -T data.next data    # On macOS, it's mv -h.
+
+A load that's under way then gives the day of one version, or fails as `unreadable`, with the feed's
+path and the reason "the files changed during the load". If it does, load again.
+
+To tell, `load` and `load_dated` read the feed, then the closes, and then the feed again, which has
+to give the same rows, in any order. So a provider of your own is asked for the actions twice, and
+should answer afresh each time. These can't be seen, and can give a band that neither version has:
+
+- **A load between two separate renames.** Until the second one, the files really are a mixed pair.
+- **A switch that's undone within one load,** or any second switch that brings the same feed back.
+- **A file that's overwritten in place,** if it's read while it's cut between two rows, or before
+  the other file is written.
+
 ## A dated day
 If your files have many dates, give the trading date, and the earliest date from which you accept a
 close. `Window.new` fails unless the earliest date comes first. There's no calendar of holidays.
@@ -207,6 +225,8 @@ test "there are no bands while the feed is missing" with price_bands {
 }
 ```
 
+A load asks for the actions twice, so to give it rows with `answer_next`, call that twice.
+
 It also gets fakes for `load_dated`, which have their own rows. They have
 `DatedPriceFile.set_close(symbol, date, price)`, where a price of none is a blank, and
 `DatedActionFeed.add_split`, `add_dividend` and `add_unknown`, which take the ex-date after the
@@ -274,8 +294,10 @@ These hold for every tick grid, table of tiers, close and list of actions, unles
 - It can't overflow or panic.
 
 **Loading**
-- `load` and `load_dated` give a day just when both sources answer with rows, and the day is made
-  from those rows. Otherwise they name the path of a source that didn't.
+- `load` and `load_dated` only give a day if the feed gave the same rows, in any order, before the
+  closes were read and after. The day is made from those closes and those rows.
+- They only fail if a source didn't answer with rows, and then they name its path, or if the feed
+  gave different rows, and then they name the feed as `unreadable`.
 - `CsvFolder` gives rows just when the file that you named was read and its text was accepted. So a
   read that failed or was canceled is never taken for a day without actions.
 - It never gives rows from a file that doesn't end with a line break.
@@ -286,7 +308,8 @@ These hold for every tick grid, table of tiers, close and list of actions, unles
 - **The sources are believed.** Nothing can show that a provider of your own returned every row,
   that a file is today's, or that the feed reaches back to the earliest date.
 - **A cut exactly between two rows can't be seen,** since the files have no end mark. A feed that's
-  cut there loses its later actions. So write each file under another name, and then rename it.
+  cut there loses its later actions. So finish writing the files before you
+  [switch to them](#replacing-the-files).
 - **A misspelling that doesn't look like its symbol shows only as a `no_close`.** If the feed says
   `ACMF` and the price file says `ACME`, then `ACME` gets an unadjusted band, and `ACMF` gets
   `no_close`. So have someone look at each `no_close` in `day.outcomes` before trading starts.
@@ -300,7 +323,8 @@ Only tested:
 - Which CSV texts are accepted, how their cells become symbols, dates, numbers and actions, and
   the line number of a bad row or a cut. The proofs count CSV rows and not lines, so it's also only
   tested that each line that isn't blank becomes one.
-- The `problem` that a `LoadError` gives, and that a path can't leave the folder.
+- That those three reads give one version's day or none, when the files are replaced together once.
+- The rest of the `problem` that a `LoadError` gives, and that a path can't leave the folder.
 - The order of `day.outcomes` in a new day, and which days are `==`.
 - The messages and the fakes.
 

@@ -15,6 +15,7 @@ import ./last_closes
 import ./prices
 import ./references
 import ./refusals
+import ./tallies { are_same_rows }
 import ./ticks
 import ./tiers
 import ./verdicts
@@ -98,23 +99,29 @@ pub fn load(rules: Rules, closes_path: Str, actions_path: Str) -> Day fails Load
   // The feed gave those rows both before the closes were read and after, so they're of one version.
   claim before PriceFile.read_closes(_) { ActionFeed.read_actions(actions_path) called }
   claim if succeeds {
-    after PriceFile.read_closes(_) returned _ { ActionFeed.read_actions(actions_path) returned :ok(_) }
+    after PriceFile.read_closes(_) returned _ {
+      ActionFeed.read_actions(actions_path) returned :ok(_)
+    }
   }
 
   claim if succeeds {
     every ActionFeed.read_actions returned answer {
-      every ActionFeed.read_actions returned other { answer is :ok(a) and other is :ok(b) and is_permutation(a, b) }
+      every ActionFeed.read_actions returned other {
+        answer is :ok(a) and other is :ok(b) and is_permutation(a, b)
+      }
     }
   }
 
-  // It only fails if a source was asked and gave no rows, and then it names that source's path.
+  // It only fails if a source gave no rows, or the feed's changed, and then it names that source.
   claim if fails error {
     (error.path == closes_path and gave_no_closes(closes_path))
       or (error.path == actions_path and gave_no_actions(actions_path))
+      or (error.path == actions_path and error.problem is :unreadable(_) and gave_other_actions())
   }
 
-  closes = load_closes(closes_path)
-  actions = load_actions(actions_path)
+  (closes, actions) =
+    load_together(() => load_closes(closes_path), () => load_actions(actions_path), actions_path)
+
   Day.new(rules, closes, actions)
 }
 
@@ -123,7 +130,13 @@ spec fn gave_no_closes(path: Str) -> Bool {
 }
 
 spec fn gave_no_actions(path: Str) -> Bool {
-  ActionFeed.read_actions(path) called and not ActionFeed.read_actions returned :ok(_)
+  any ActionFeed.read_actions(asked) returned answer { asked == path and answer is not :ok(_) }
+}
+
+spec fn gave_other_actions() -> Bool {
+  any ActionFeed.read_actions returned :ok(a) {
+    any ActionFeed.read_actions returned :ok(b) { not is_permutation(a, b) }
+  }
 }
 
 fn load_closes(path: Str) -> List<Close> {
@@ -176,25 +189,39 @@ pub fn load_dated(rules: Rules, window: Window, closes_path: Str, actions_path: 
   }
 
   // The feed gave those rows both before the closes were read and after, so they're of one version.
-  claim before DatedPriceFile.read_dated_closes(_) { DatedActionFeed.read_dated_actions(actions_path) called }
+  claim before DatedPriceFile.read_dated_closes(_) {
+    DatedActionFeed.read_dated_actions(actions_path) called
+  }
+
   claim if succeeds {
-    after DatedPriceFile.read_dated_closes(_) returned _ { DatedActionFeed.read_dated_actions(actions_path) returned :ok(_) }
+    after DatedPriceFile.read_dated_closes(_) returned _ {
+      DatedActionFeed.read_dated_actions(actions_path) returned :ok(_)
+    }
   }
 
   claim if succeeds {
     every DatedActionFeed.read_dated_actions returned answer {
-      every DatedActionFeed.read_dated_actions returned other { answer is :ok(a) and other is :ok(b) and is_permutation(a, b) }
+      every DatedActionFeed.read_dated_actions returned other {
+        answer is :ok(a) and other is :ok(b) and is_permutation(a, b)
+      }
     }
   }
 
-  // It only fails if a source was asked and gave no rows, and then it names that source's path.
+  // It only fails if a source gave no rows, or the feed's changed, and then it names that source.
   claim if fails error {
     (error.path == closes_path and gave_no_dated_closes(closes_path))
       or (error.path == actions_path and gave_no_dated_actions(actions_path))
+      or (error.path == actions_path
+        and error.problem is :unreadable(_)
+        and gave_other_dated_actions())
   }
 
-  closes = load_dated_closes(closes_path)
-  actions = load_dated_actions(actions_path)
+  (closes, actions) = load_together(
+    () => load_dated_closes(closes_path),
+    () => load_dated_actions(actions_path),
+    actions_path,
+  )
+
   DatedDay.new(rules, window, closes, actions)
 }
 
@@ -204,8 +231,15 @@ spec fn gave_no_dated_closes(path: Str) -> Bool {
 }
 
 spec fn gave_no_dated_actions(path: Str) -> Bool {
-  DatedActionFeed.read_dated_actions(path) called
-    and not DatedActionFeed.read_dated_actions returned :ok(_)
+  any DatedActionFeed.read_dated_actions(asked) returned answer {
+    asked == path and answer is not :ok(_)
+  }
+}
+
+spec fn gave_other_dated_actions() -> Bool {
+  any DatedActionFeed.read_dated_actions returned :ok(a) {
+    any DatedActionFeed.read_dated_actions returned :ok(b) { not is_permutation(a, b) }
+  }
 }
 
 fn load_dated_closes(path: Str) -> List<DatedClose> {
@@ -230,6 +264,30 @@ fn load_dated_actions(path: Str) -> List<DatedAction> {
   }
 
   fail LoadError { path, problem }
+}
+
+// Reads the feed before the closes and again after them. If it's the same, then it goes with those
+// closes, whichever version they're of. Reading the closes twice would usually cost far more.
+fn load_together<CloseRow: Owned, ActionRow: Key + Copy + Owned>(
+  read_closes: fn() -> List<CloseRow> fails LoadError,
+  read_actions: fn() -> List<ActionRow> fails LoadError,
+  actions_path: Str,
+) -> (List<CloseRow>, List<ActionRow>) fails LoadError {
+  actions = read_actions() catch feed_error {
+    // If both sources fail, the price file is named, unless the feed had used up the time.
+    _ = read_closes() catch error {
+      if error.problem is not :canceled or feed_error.problem is :canceled { fail error }
+    }
+
+    fail feed_error
+  }
+
+  closes = read_closes()
+  if not are_same_rows(actions, read_actions()) {
+    fail LoadError { path: actions_path, problem: :unreadable("the files changed during the load") }
+  }
+
+  (closes, actions)
 }
 
 // Provides the sources from CSV files. Paths are relative to `folder`, and can't leave it.

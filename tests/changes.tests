@@ -45,7 +45,7 @@ test "widening one band lets its order go ahead, and leaves the rest of its tier
   expect day.band("ACME").percent == 20 and day.band("ACME").reference == 98.30
   expect day.outcomes.keys() == ["ACME", "OTH"]
   expect edges(day, "OTH") == (90, 110)
-  expect PriceFile.read_closes.calls.size == 1 and ActionFeed.read_actions.calls.size == 1
+  expect PriceFile.read_closes.calls.size == 1 and ActionFeed.read_actions.calls.size == 2
 }
 
 test "each instrument has its own last change, and a new day starts from the tiers" {

@@ -193,6 +193,10 @@ test "a price file that's missing or wrong fails the load too" {
   expect load(closes_path: "actions.csv") fails LoadError { problem: :invalid(1, _), .. }
 }
 
+test "if both files are missing, the price file is named" {
+  expect load("no_feed.csv", "absent.csv") fails LoadError { path: "absent.csv", problem: :missing }
+}
+
 // Makes the disk's next read go wrong, in each way in turn, and returns what `load` should report.
 fn spoil_next_read() -> ReadProblem {
   (answer, problem): (Fs.read, ReadProblem) = each(
@@ -209,19 +213,30 @@ fn spoil_next_read() -> ReadProblem {
   problem
 }
 
+// Lets the disk's next reads succeed. A load reads the feed, the closes, and then the feed again.
+fn allow_reads(count: Int) {
+  for name in ["actions", "closes"][..count] {
+    Fs.read.answer_next(:ok(Fs.files["data/{name}.csv"]))
+  }
+}
+
 test "a feed that wasn't read is never taken for a day without actions" {
-  Fs.read.answer_next(:ok("symbol,close\nACME,100\n".bytes))
+  allow_reads(each(0, 2))
   expected = spoil_next_read()
   expect load() fails LoadError { path: "actions.csv", problem: expected }
 }
 
 test "a price file that wasn't read is never taken for an empty one" {
+  allow_reads(1)
   expected = spoil_next_read()
   expect load() fails LoadError { path: "closes.csv", problem: expected }
 }
 
 test "a load that's out of time gives no bands" {
-  expect tasks.limit_waits(0ms, () => load()) fails LoadError { problem: :canceled, .. }
+  expect tasks.limit_waits(0ms, () => load()) fails LoadError {
+    path: "closes.csv",
+    problem: :canceled,
+  }
 }
 
 test "a path can't leave the folder" {

@@ -202,8 +202,10 @@ test "whatever the disk does, a dated band that's given was adjusted" {
 
 test "a dated file that wasn't read is never taken for an empty one" {
   write_files(["ACME,2027-01-06,100"], [])
-  path = each("closes.csv", "actions.csv")
-  if path == "actions.csv" { Fs.read.answer_next(:ok(Fs.files["data/closes.csv"])) }
+  reads = ["actions.csv", "closes.csv", "actions.csv"]
+  spoiled = each(0..reads.size)
+  path = reads[spoiled]
+  for earlier in reads[..spoiled] { Fs.read.answer_next(:ok(Fs.files["data/{earlier}"])) }
   (answer, problem): (Fs.read, ReadProblem) =
     each((:canceled, :canceled), (:failed(:missing), :missing))
 

@@ -48,11 +48,23 @@ test "the fake feed can bring about a repeated or an unknown action" {
   expect load().band("ACME") fails :unknown_action
 }
 
+// Another task may add to the feed during a load, and then the load has to be made again.
+fn load_when_still() -> DatedDay {
+  loop {
+    return load() catch LoadError {
+      problem: :unreadable("the files changed during the load"),
+      ..,
+    } {
+      continue
+    }
+  }
+}
+
 test "tasks that fill the dated fakes and load from them at the same time lose no rows" {
   references = simulate(only: [], () => tasks.map(["ACME", "BOLT", "CALM"], symbol => {
     DatedPriceFile.set_close(symbol, january(6), 100)
     DatedActionFeed.add_dividend(symbol, january(7), 4)
-    load().band(symbol).reference
+    load_when_still().band(symbol).reference
   }))
 
   expect references == [96, 96, 96] and load().origins.size == 3

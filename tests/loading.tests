@@ -1,6 +1,8 @@
 // These see only what a user's tests would.
 
 import price_bands { ActionFeed, Day, LoadError, PriceFile }
+import sim
+import tasks
 import ../samples { sample_rules }
 
 with price_bands
@@ -47,6 +49,24 @@ test "a read that was cut off says so" {
   expect load() fails LoadError { path: "closes.csv", problem: :timed_out }
   ActionFeed.read_actions.answer_next(:canceled)
   expect load() fails LoadError { path: "actions.csv", problem: :canceled }
+}
+
+data SlowFeed {}
+
+SlowFeed is ActionFeed {
+  fn read_actions(self, _path: Str) -> ActionFeed.read_actions {
+    Sim.delay(5_000)
+    :ok([])
+  }
+}
+
+test "the price file isn't blamed when the feed uses up the time" {
+  with ActionFeed = SlowFeed {} {
+    expect tasks.limit_waits(1s, () => load()) fails LoadError {
+      path: "actions.csv",
+      problem: :timed_out,
+    }
+  }
 }
 
 fn failure_message() -> Text {
