@@ -15,7 +15,8 @@ None.
    read in full there are no bands, and an instrument that can't have a band says why. That's as far
    as the input allows: a cut exactly between two rows can't be seen, nor can a misspelling that
    doesn't look like its symbol, nor a feed that doesn't reach back to the earliest date, nor files
-   that are replaced one at a time, or twice within a load.
+   that are replaced one at a time, or twice within a load, nor a close that's repeated for a date
+   with no trade.
 7. An instrument gets its band unless one of the refusals really applies to it.
 8. Wherever a good file is cut, unless it's just after a line break, I get no bands.
 9. An instrument never gets a band while a stray action's symbol looks like its own, and never gets

@@ -172,6 +172,11 @@ An instrument gets the first of these refusals that applies:
 **Nothing can show that the feed reaches back to the earliest date.** If it starts later, an
 instrument that last traded before a missing action gets a band that isn't adjusted for it.
 
+**A date with no trade needs a blank or no row.** A close that's repeated for such a date looks like
+a real trade, and hides the actions up to that date. Say that A closed at 100 on 2027-01-04, split
+2 for 1 the next day, and hasn't traded since. If the file repeats 100 for 2027-01-06, A gets 90 to
+110 and not 45 to 55, with no refusal.
+
 For another source, provide the ports `DatedPriceFile` and `DatedActionFeed`. If you already have
 the data, call `DatedDay.new(rules, window, closes, actions)`. In a `DatedAction`, an `action` of
 none stands for a kind that can't be adjusted for.
@@ -306,7 +311,8 @@ These hold for every tick grid, table of tiers, close and list of actions, unles
 
 ## Where the proofs stop
 - **The sources are believed.** Nothing can show that a provider of your own returned every row,
-  that a file is today's, or that the feed reaches back to the earliest date.
+  that a file is today's, that a close is from a real trade on its date, or that the feed reaches
+  back to the earliest date.
 - **A cut exactly between two rows can't be seen,** since the files have no end mark. A feed that's
   cut there loses its later actions. So finish writing the files before you
   [switch to them](#replacing-the-files).

@@ -77,6 +77,13 @@ test "an instrument that last traded before its ex-dates is adjusted for each in
   expect outcomes_of(closes, actions) == [outcome]
 }
 
+test "a date with no trade needs a blank or no row, since a repeated close is taken for a trade" {
+  (close, actions) = ("A,2027-01-04,100", ["A,2027-01-05,split,2,1,"])
+  expect outcomes_of([close], actions) == ["A: 45 to 55"]
+  expect outcomes_of([close, "A,2027-01-06,"], actions) == ["A: 45 to 55"]
+  expect outcomes_of([close, "A,2027-01-06,100"], actions) == ["A: 90 to 110"]
+}
+
 test "nothing is rounded between ex-dates" {
   closes = ["TRI,2027-01-04,10"]
   (first, last) = ("TRI,2027-01-05,split,3,1,", "TRI,2027-01-07,split,1,3,")
