@@ -55,6 +55,11 @@ test "a failure says which file, and what's wrong with it" {
   expect message("binary.csv") == "binary.csv can't be read: it isn't UTF-8 text"
 }
 
+test "an unfinished announcement fails an undated load" {
+  Fs.write_file("data/actions.csv", "{feed_header}\nB,{each("dividend", "split")},,,\n")
+  expect load() fails LoadError { path: "actions.csv", problem: :invalid(2, _) }
+}
+
 test "a split isn't lost to a character in its symbol that can't be seen" {
   symbol = each("ACME\u{a0}", "\u{feff}ACME", "AC\u{200b}ME", "\"ACME\n\"")
   Fs.write_file(

@@ -151,6 +151,28 @@ test "an undated load still fails for a kind that can't be adjusted for" {
   }
 }
 
+test "an unfinished announcement only refuses its own instrument, and only if it's due" {
+  closes = ["A,2027-01-06,100", "B,2027-01-06,100"]
+  (ex_date, outcome) = each(
+    ("2027-03-01", "B: 90 to 110"),
+    ("2027-01-06", "B: 90 to 110"),
+    ("2027-01-07", "B: unknown_action"),
+  )
+
+  expect outcomes_of(closes, ["B,{ex_date},{each("dividend", "split")},,,"])
+    == ["A: 90 to 110", outcome]
+}
+
+test "an unfinished announcement can be stray" {
+  expect outcomes_of(["BRK.B,2027-01-06,100"], ["BRK-B,2027-01-07,dividend,,,"])
+    == ["BRK.B: unmatched_action", "BRK-B: no_close"]
+}
+
+test "an announcement that's filled in partly or wrongly still fails the load" {
+  write_files(["B,2027-01-06,100"], ["B,2027-03-01,{each("split,2,,", "dividend,,,TBA")}"])
+  expect load() fails LoadError { path: "actions.csv", problem: :invalid(2, _) }
+}
+
 test "a bad date or a missing column fails the load, with its file and line" {
   ex_date = each("2027-02-30", "07/01/2027", "2027-1-7", "")
   write_files(["ACME,2027-01-06,100"], ["ACME,{ex_date},split,2,1,"])
