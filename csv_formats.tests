@@ -227,6 +227,30 @@ test "in a dated feed, another kind loads, and its shares and amount aren't read
     == [DatedAction { symbol: "ACME", ex_date: january(5), action: none }]
 }
 
+table Fill | cell: Str | is_blank: Bool {
+  empty    | ""        | true
+  spaces   | " \t"     | true
+  quoted   | `""`      | true
+  two      | "2"       | false
+  word     | "TBA"     | false
+}
+
+test "a dated split or dividend is either whole, or unfinished, or else it fails the file" {
+  kind = each("split", "dividend")
+  (new_shares, old_shares, amount) = (each(Fill.all), each(Fill.all), each(Fill.all))
+  text = "{dated_header}2027-01-05,A,{kind},{new_shares.cell},{old_shares.cell},{amount.cell}\n"
+  if new_shares.is_blank and old_shares.is_blank and amount.is_blank {
+    expect parse_dated_actions(text)
+      == parse_dated_actions("{dated_header}2027-01-05,A,spinoff,,,\n")
+  } else if kind == "split" and new_shares is :two and old_shares is :two and amount.is_blank {
+    expect parse_dated_actions(text)[0].action == split(2, 2)
+  } else if kind == "dividend" and new_shares.is_blank and old_shares.is_blank and amount is :two {
+    expect parse_dated_actions(text)[0].action == Action.dividend(2)
+  } else {
+    expect parse_dated_actions(text) fails BadLine { line: 2, .. }
+  }
+}
+
 test "the other rules for rows still apply to a dated feed" {
   row = each(
     "BOLT,,2,1,",

@@ -173,6 +173,38 @@ test "an announcement that's filled in partly or wrongly still fails the load" {
   expect load() fails LoadError { path: "actions.csv", problem: :invalid(2, _) }
 }
 
+type Symbol = a | b
+type Announcement = split | dividend | unfinished_split | unfinished_dividend
+type DayOfJanuary = Int where 3 <= it <= 9
+
+table cells(announcement: Announcement) -> Str {
+  :split               => "split,2,1,"
+  :dividend            => "dividend,,,1"
+  :unfinished_split    => "split,,,"
+  :unfinished_dividend => "dividend,,,"
+}
+
+test "any feed with unfinished announcements loads, and has no band for one that's due" (
+  feed: List<(Symbol, DayOfJanuary, Announcement)>,
+) {
+  write_files(
+    ["a,2027-01-04,100", "b,2027-01-06,100"],
+    feed
+      .map(((symbol, day, announcement)) => "{symbol.name},{january(day)},{cells(announcement)}")
+      .map(line => line[..]),
+  )
+
+  outcomes = load().day.outcomes
+  for (own, close_day) in [(Symbol.a, 4), (Symbol.b, 6)] {
+    is_waiting = feed.any(
+      ((symbol, day, announcement)) => symbol == own
+        and close_day < day <= 7
+        and announcement is :unfinished_split | :unfinished_dividend
+    )
+    expect (outcomes[own.name] is :refused(:unknown_action)) == is_waiting
+  }
+}
+
 test "a bad date or a missing column fails the load, with its file and line" {
   ex_date = each("2027-02-30", "07/01/2027", "2027-1-7", "")
   write_files(["ACME,2027-01-06,100"], ["ACME,{ex_date},split,2,1,"])
