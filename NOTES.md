@@ -31,8 +31,10 @@ None.
 14. Only an instrument's last successful change counts. Earlier ones leave no trace.
 15. In a file that loads, each line below the header that isn't blank is a row of its own.
 16. If both files are replaced together once during a load, I get one version's day, or none.
+17. An unfinished announcement in a dated feed never fails the load, and an instrument never gets a
+    band while one of its own is due.
 
-Rules 10 and 11 are for dated days, and the rest hold for dated and undated days alike. After a
+Rules 10, 11 and 17 are for dated days, and the rest hold for dated and undated days alike. After a
 change, the unrounded band is the new percentage around the same exact reference.
 
 ## Other rules
@@ -65,7 +67,9 @@ change, the unrounded band is the new percentage around the same exact reference
   That includes an empty file, and one that stops inside a character. A lone CR isn't a line break.
 - A row that can't be understood fails the whole load, with its line number. That includes a price
   that would need rounding, a row that has both a ratio and an amount, and, in an undated day, an
-  unknown action. A row that a dated day would leave out still has to be understood.
+  unknown or unfinished action. A row that a dated day would leave out still has to be understood.
+- A finished announcement has to replace its unfinished row. If both are listed and due, the
+  instrument gets `unknown_action`.
 - A date's cell holds nothing but the date. One with a time, even midnight, fails the load.
 - A kind is matched exactly, so in a dated day `Split` is a kind that we can't adjust for.
 - A close of 0 is a price, so a dated day gives `no_value_left` for it, and doesn't look further

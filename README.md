@@ -145,7 +145,9 @@ form:
     ACME,2027-03-01,split,2,1,
 
 The other rules for files still apply, except that an action can be of any kind that isn't blank. If
-it isn't `split` or `dividend`, its shares and amount aren't read. Then:
+it isn't `split` or `dividend`, its shares and amount aren't read. A split or a dividend whose shares
+and amount are all blank is an *unfinished announcement*, and counts in every way as such a kind.
+One that's filled in partly or wrongly still fails the load. Then:
 
 1. Some rows are *left out*, as if they weren't there: closes dated on or after the trading date,
    and actions with an ex-date after the trading date, or on or before the earliest date.
@@ -164,7 +166,7 @@ An instrument gets the first of these refusals that applies:
 | `conflicting_closes` | On its close's date, it also has another price, or a blank. |
 | `stale_close` | Its close is from before the earliest date. |
 | `unmatched_action` | A stray action's symbol looks like its own, and that action would be due for it. |
-| `unknown_action` | It has a due action of another kind, such as `spinoff`. |
+| `unknown_action` | It has a due action of another kind, such as `spinoff`, or an unfinished announcement that's due. |
 | `repeated_action` | It has the same due action twice on one ex-date. |
 | `no_value_left`, `too_large` | An ex-date leaves no value, or the old or the new shares multiplied so far reach 2^63. The first such ex-date decides, and if it does both, it's `no_value_left`. |
 | `no_value_left`, `no_tick_in_band`, `too_large` | As in an undated day, for the final reference. |
@@ -179,7 +181,7 @@ a real trade, and hides the actions up to that date. Say that A closed at 100 on
 
 For another source, provide the ports `DatedPriceFile` and `DatedActionFeed`. If you already have
 the data, call `DatedDay.new(rules, window, closes, actions)`. In a `DatedAction`, an `action` of
-none stands for a kind that can't be adjusted for.
+none stands for a kind that can't be adjusted for, or an unfinished announcement.
 
 ## Changing one instrument's percentage
 `set_percent` gives one instrument a band of another percentage, in place of its tier's, around the
@@ -276,7 +278,7 @@ These hold for every tick grid, table of tiers, close and list of actions, unles
   first that applies. Any other instrument gets a band unless `no_value_left`, `no_tick_in_band` or
   `too_large` really applies. If several of its actions go wrong, the first gives the refusal.
 - Once the files are read, rows that are left out change nothing. A bad row still fails the load
-  whatever its date, even an announced dividend that has no amount yet.
+  whatever its date.
 - Reordering the closes or the actions changes no band, no origin and no refusal.
 - The calculation can't overflow or panic.
 
@@ -329,6 +331,7 @@ Only tested:
 - Which CSV texts are accepted, how their cells become symbols, dates, numbers and actions, and
   the line number of a bad row or a cut. The proofs count CSV rows and not lines, so it's also only
   tested that each line that isn't blank becomes one.
+- That an unfinished announcement is read as a kind that can't be adjusted for.
 - That those three reads give one version's day or none, when the files are replaced together once.
 - The rest of the `problem` that a `LoadError` gives, and that a path can't leave the folder.
 - The order of `day.outcomes` in a new day, and which days are `==`.

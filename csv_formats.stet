@@ -85,7 +85,7 @@ pub fn parse_dated_closes(text: Str) -> List<DatedClose> fails BadLine {
 }
 
 pub fn parse_dated_actions(text: Str) -> List<DatedAction> fails BadLine {
-  // A row of an unknown kind is kept too, since its instrument has to be refused if it's due.
+  // An unknown or unfinished action is kept too, since its instrument is refused if it's due.
   claim if succeeds { result.size == row_count(text) }
   claim if succeeds { is_ended(text) and has_one_line_rows(text) }
 
@@ -94,11 +94,17 @@ pub fn parse_dated_actions(text: Str) -> List<DatedAction> fails BadLine {
     action: Action? = if Kind.from_name(row.action) is none {
       none
     } else {
-      reader.decode<ActionRow>(trimmed).to_action(reader.line)
+      terms = reader.decode<ActionRow>(trimmed)
+      if terms.is_unfinished() { none } else { terms.to_action(reader.line) }
     }
 
     DatedAction { symbol: row.symbol, ex_date: row.ex_date.value, action }
   })
+}
+
+// Whether it's been announced with none of its terms yet.
+fn ActionRow.is_unfinished(self) -> Bool {
+  @new_shares is none and @old_shares is none and @amount is none
 }
 
 // A cell that the action has no use for is refused, since it may be a second action.

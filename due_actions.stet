@@ -6,7 +6,8 @@ import time { Date }
 import ./references { Action }
 import ./refusals { Refusal }
 
-// `action` is none for a kind that can't be adjusted for, such as a spinoff.
+// `action` is none if it can't be adjusted for, as with a spinoff, or a dividend with no amount
+// yet.
 pub data DatedAction { symbol: Text, ex_date: Date, action: Action? }
 
 pub data AppliedAction { ex_date: Date, action: Action }
