@@ -39,6 +39,19 @@ test "the fake price file replaces only the close of that symbol and date" {
   expect load().band("ACME").reference == 80 and load().band("BOLT").reference == 70
 }
 
+test "the fake price file takes a market's history, one close at a time" {
+  for age in 1..=60 {
+    day = january(7).plus_days(-age) else panic("it's after year 0")
+    for n in 0..5_000 { DatedPriceFile.set_close("S{n}", day, 50) }
+  }
+
+  DatedPriceFile.set_close("S7", january(6), 80)
+  dated = load()
+  expect dated.day.outcomes.size == 5_000
+  expect dated.band("S7").lower == 72 and dated.band("S7").upper == 88
+  expect dated.band("S8").lower == 45 and dated.band("S8").upper == 55
+}
+
 test "the fake feed can bring about a repeated or an unknown action" {
   DatedPriceFile.set_close("ACME", january(6), 100)
   for _ in 0..2 { DatedActionFeed.add_dividend("ACME", january(7), 4) }
