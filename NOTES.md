@@ -1,7 +1,9 @@
 # Notes
 
 ## Open questions
-None.
+- Is the edit to a pattern acceptable for the two fake price files too? They need an index to be
+  fast, so a test that takes one apart as `FakeDatedPriceFile { rows }` now has to add `, ..`.
+  Making one and using its `rows` need no edit.
 
 ## Rules that must always hold
 1. Every band edge is a price that I can trade at: it's on the tick grid that applies at that price.
@@ -91,3 +93,5 @@ change, the unrounded band is the new percentage around the same exact reference
 - If neither file can be read, the failure names the price file, unless the feed used up the time.
 - A load whose feed changes fails at once, and doesn't try again. In a dated day, that goes even for
   a change to rows that would be left out.
+- A close that a fake's `set_close` replaces goes to the end of its rows, or with over 1,000 rows
+  usually keeps its place. That only shows in the order of the rows and of `day.outcomes`.

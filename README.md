@@ -145,9 +145,9 @@ form:
     ACME,2027-03-01,split,2,1,
 
 The other rules for files still apply, except that an action can be of any kind that isn't blank. If
-it isn't `split` or `dividend`, its shares and amount aren't read. A split or a dividend whose shares
-and amount are all blank is an *unfinished announcement*, and counts in every way as such a kind.
-One that's filled in partly or wrongly still fails the load. Then:
+it isn't `split` or `dividend`, its shares and amount aren't read. A split or a dividend whose
+shares and amount are all blank is an *unfinished announcement*, and counts in every way as such a
+kind. One that's filled in partly or wrongly still fails the load. Then:
 
 1. Some rows are *left out*, as if they weren't there: closes dated on or after the trading date,
    and actions with an ex-date after the trading date, or on or before the earliest date.
@@ -238,6 +238,11 @@ It also gets fakes for `load_dated`, which have their own rows. They have
 `DatedPriceFile.set_close(symbol, date, price)`, where a price of none is a blank, and
 `DatedActionFeed.add_split`, `add_dividend` and `add_unknown`, which take the ex-date after the
 symbol.
+
+In both price files, `set_close` replaces any close that the symbol has, or has on that date, and
+it's quick enough to set a whole market's history. A test can also edit a fake's `rows` itself. But
+with over 1,000 of them, `set_close` can miss an edit to an earlier row's symbol or date, if the row
+that was last at the previous call is still in its place. Rows that are just pushed are found.
 
 ## What's proved
 These hold for every tick grid, table of tiers, close and list of actions, unless memory runs out.
