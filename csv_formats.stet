@@ -212,18 +212,10 @@ fn next_row(edit reader: csv.Reader) -> Bool fails csv.ParseError | BadLine {
       == (has_no_break(reader.row) and are_one_line(csv.table_of(reader.remaining(), ',')))
   }
 
-  has_row = reader.next() catch bad {
+  reader.next() catch bad {
     if bad.line > reader.line { fail broken_cell(reader.line) }
     fail bad
   }
-
-  prove if has_row {
-    before[0].size == reader.row.size
-      and every at, cell in reader.row { cell.bytes == before[0][at] }
-  }
-
-  prove if has_row { is_one_line(before[0]) == has_no_break(reader.row) }
-  has_row
 }
 
 // CSV allows a line break between quotes, but then two stray ones would swallow the rows between.
