@@ -94,7 +94,10 @@ path and the reason "the files changed during the load". If it does, load again.
 
 To tell, `load` and `load_dated` read the feed, then the closes, and then the feed again, which has
 to give the same rows, in any order. So a provider of your own is asked for the actions twice, and
-should answer afresh each time. These can't be seen, and can give a band that neither version has:
+should answer afresh each time. The second read only adds much time if the feed is nearly as long
+as the closes.
+
+These can't be seen, and can give a band that neither version has:
 
 - **A load between two separate renames.** Until the second one, the files really are a mixed pair.
 - **A switch that's undone within one load,** or any second switch that brings the same feed back.
@@ -337,7 +340,7 @@ Only tested:
   the line number of a bad row or a cut. The proofs count CSV rows and not lines, so it's also only
   tested that each line that isn't blank becomes one.
 - That an unfinished announcement is read as a kind that can't be adjusted for.
-- That those three reads give one version's day or none, when the files are replaced together once.
+- That a load gives one version's day or none, if both files are replaced together once.
 - The rest of the `problem` that a `LoadError` gives, and that a path can't leave the folder.
 - The order of `day.outcomes` in a new day, and which days are `==`.
 - The messages and the fakes.

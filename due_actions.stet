@@ -6,8 +6,7 @@ import time { Date }
 import ./references { Action }
 import ./refusals { Refusal }
 
-// `action` is none if it can't be adjusted for, as with a spinoff, or a dividend with no amount
-// yet.
+// `action` is none if it can't be adjusted for, as with a spinoff or an unfinished announcement.
 pub data DatedAction { symbol: Text, ex_date: Date, action: Action? }
 
 pub data AppliedAction { ex_date: Date, action: Action }
