@@ -1,4 +1,4 @@
-// Rules and actions for the other tests to share.
+// Rules, dates and actions for the other tests to share.
 
 import time { Date }
 import ./bands { Rules }
@@ -6,6 +6,7 @@ import ./prices { Percent, Price, Shares }
 import ./references { Action, Split }
 import ./ticks { TickGrid, TickStep }
 import ./tiers { Tier, Tiers }
+import ./windows { Window }
 
 pub fn rules_of(ticks: [(Price, Price)], tiers: [(Price, Percent)]) -> Rules {
   Rules {
@@ -14,6 +15,14 @@ pub fn rules_of(ticks: [(Price, Price)], tiers: [(Price, Percent)]) -> Rules {
   }
 }
 
+// The rules and the window of README.md's examples.
+pub fn readme_rules() -> Rules { rules_of([(0, 0.01), (100, 0.05)], [(0, 20), (3, 10)]) }
+
+pub fn readme_window() -> Window {
+  Window.new(trading_date: january(7), earliest_date: date("2026-12-29"))
+}
+
+// These have a finer tick and a third tier.
 pub fn sample_rules() -> Rules {
   rules_of([(0, 0.0001), (1, 0.01), (100, 0.05)], [(0, 20), (3, 10), (500, 5)])
 }

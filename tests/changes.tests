@@ -1,21 +1,13 @@
 // Changing one instrument's percentage, under README.md's rules, as a user's tests would.
 
 import price_bands {
-  ActionFeed, AppliedAction, DatedActionFeed, DatedDay, DatedPriceFile, Day, LastClose, Percent,
-  Price, PriceFile, Rules, Window,
+  ActionFeed, AppliedAction, DatedActionFeed, DatedPriceFile, Day, LastClose, Percent, Price,
+  PriceFile,
 }
-import ../samples { date, january, rules_of, split }
+import ../samples { date, january, split }
+import ./helpers { load, load_dated }
 
 with price_bands
-
-fn rules() -> Rules { rules_of([(0, 0.01), (100, 0.05)], [(0, 20), (3, 10)]) }
-
-fn load() -> Day { price_bands.load(rules(), "closes.csv", "actions.csv") }
-
-fn load_dated() -> DatedDay {
-  window = Window.new(trading_date: january(7), earliest_date: date("2026-12-29"))
-  price_bands.load_dated(rules(), window, "closes.csv", "actions.csv")
-}
 
 fn edges(day: Day, symbol: Str) -> (Price, Price) {
   band = day.band(symbol)

@@ -1,11 +1,13 @@
-import grants
-import price_bands { ActionFeed, CsvFolder, Day, LoadError, Price, PriceFile, ReadProblem }
+// Undated days from CSV files, under README.md's rules.
+
+import price_bands { ActionFeed, LoadError, PriceFile, ReadProblem }
 import sim
 import system { FakeDisk }
 import tasks
-import ../samples { sample_rules }
+import ./helpers { DayKind, data_folder, failure_message, load }
 
-const feed_header = "symbol,action,new_shares,old_shares,amount"
+const undated = DayKind.undated
+const feed_header = undated.feed_header
 const cut_off = "there's no line break at the end, so the file may have been cut off"
 const broken_cell = "a quoted cell holds a line break, or has a stray quote"
 
@@ -20,17 +22,9 @@ fn disk_with_files() -> FakeDisk {
 }
 
 with Fs, Disk, FileInfo, FileControl = disk_with_files()
+with PriceFile, ActionFeed = data_folder()
 
-fn load(actions_path: Str = "actions.csv", closes_path: Str = "closes.csv") -> Day {
-  with PriceFile, ActionFeed = CsvFolder { folder: grants.readable("data") } {
-    price_bands.load(sample_rules(), closes_path, actions_path)
-  }
-}
-
-fn message(actions_path: Str) -> Text {
-  _ = load(actions_path) catch LoadError(e) { return "{e}" }
-  "loaded"
-}
+fn message(actions_path: Str) -> Text { failure_message(() => load(actions_path: actions_path)) }
 
 test "a day is loaded from a folder" {
   band = load().band("ACME")
@@ -41,7 +35,7 @@ test "a feed with only its header is a day without actions, and an empty one isn
   Fs.write_file("data/quiet.csv", "symbol,action,new_shares,old_shares,amount\n")
   Fs.write_file("data/empty.csv", "")
   Fs.write_file("data/blank.csv", "\n")
-  expect load("quiet.csv").band("ACME").reference == 100
+  expect load(actions_path: "quiet.csv").band("ACME").reference == 100
   expect message("empty.csv") == "empty.csv, line 1: {cut_off}"
   expect message("blank.csv") == "blank.csv, line 1: there's no column called symbol"
 }
@@ -149,37 +143,25 @@ test "a quoted cell can hold commas and quotes" {
   expect band.lower == 45 and band.upper == 55
 }
 
-// Loads files with these rows, and describes each symbol's band or refusal.
-fn outcomes_of(closes: [Str], actions: [Str]) -> List<Text> {
-  Fs.write_file("data/closes.csv", "symbol,close\n{closes.join("\n")}\n")
-  Fs.write_file("data/actions.csv", "{feed_header}\n{actions.join("\n")}\n")
-  load().outcomes.map((symbol, outcome) => match outcome {
-    :banded(band) => "{symbol}: {short(band.lower)} to {short(band.upper)}"
-    :refused(refusal) => "{symbol}: {refusal.name}"
-  })
-}
-
-fn short(price: Price) -> Text { price.text().without_trailing_zeros() }
-
 test "a split under another spelling doesn't leave its instrument with the old band" {
-  expect outcomes_of(["BRK.B,100", "BRK.A,200"], ["BRK-B,split,2,1,"])
+  expect undated.outcomes_of(["BRK.B,100", "BRK.A,200"], ["BRK-B,split,2,1,"])
     == ["BRK.B: unmatched_action", "BRK.A: 180 to 220", "BRK-B: no_close"]
 }
 
 test "symbols that look alike are separate instruments, and a stray action refuses them all" {
-  expect outcomes_of(["ACME,100", "acme,100"], ["acme,split,2,1,"])
+  expect undated.outcomes_of(["ACME,100", "acme,100"], ["acme,split,2,1,"])
     == ["ACME: 90 to 110", "acme: 45 to 55"]
-  expect outcomes_of(["ACME,100", "acme,100"], ["acme,split,2,1,", "Acme,dividend,,,1"])
+  expect undated.outcomes_of(["ACME,100", "acme,100"], ["acme,split,2,1,", "Acme,dividend,,,1"])
     == ["ACME: unmatched_action", "acme: unmatched_action", "Acme: no_close"]
 }
 
 test "an action for a blank close, or with some other misspelling, refuses nothing else" {
-  expect outcomes_of(["ACME,100", "acme,"], ["acme,split,2,1,", "ACMF,split,2,1,"])
+  expect undated.outcomes_of(["ACME,100", "acme,"], ["acme,split,2,1,", "ACMF,split,2,1,"])
     == ["ACME: 90 to 110", "acme: no_close", "ACMF: no_close"]
 }
 
 test "a stray action ranks after a problem with the close, and before a repeated action" {
-  expect outcomes_of(
+  expect undated.outcomes_of(
     ["AA,10", "AA,11", "BB,", "CC,10"],
     ["aa,dividend,,,1", "bb,dividend,,,1", "c c,dividend,,,1", "CC,split,2,1,", "CC,split,2,1,"],
   )
@@ -199,7 +181,7 @@ test "a price file that's missing or wrong fails the load too" {
 }
 
 test "if both files are missing, the price file is named" {
-  expect load("no_feed.csv", "absent.csv") fails LoadError { path: "absent.csv", problem: :missing }
+  expect load("absent.csv", "no_feed.csv") fails LoadError { path: "absent.csv", problem: :missing }
 }
 
 // Makes the disk's next read go wrong, in each way in turn, and returns what `load` should report.
@@ -246,7 +228,7 @@ test "a load that's out of time gives no bands" {
 
 test "a path can't leave the folder" {
   Fs.write_file("outside.csv", "symbol,action,new_shares,old_shares,amount\n")
-  expect load("../outside.csv") fails LoadError { problem: :unreadable(_), .. }
+  expect load(actions_path: "../outside.csv") fails LoadError { problem: :unreadable(_), .. }
 }
 
 test "whatever the disk does, a band that's given was adjusted" {

@@ -1,48 +1,25 @@
 // Dated days from CSV files, under README.md's rules.
 
-import grants
 import price_bands {
-  ActionFeed, AppliedAction, CsvFolder, DatedActionFeed, DatedDay, DatedPriceFile, LastClose,
-  LoadError, Price, PriceFile, ReadProblem, Rules, Window, WindowError,
+  ActionFeed, AppliedAction, DatedActionFeed, DatedDay, DatedPriceFile, LastClose, LoadError,
+  PriceFile, ReadProblem, Window, WindowError,
 }
 import sim
 import system { FakeDisk }
-import ../samples { date, january, rules_of, split }
+import ../samples { january, readme_window, split }
+import ./helpers { DayKind, data_folder, describe, load, load_dated }
 
 with Fs, Disk, FileInfo, FileControl = FakeDisk.new()
+with DatedPriceFile, DatedActionFeed = data_folder()
 
-const feed_header = "symbol,ex_date,action,new_shares,old_shares,amount"
+const dated = DayKind.dated
 
-fn rules() -> Rules { rules_of([(0, 0.01), (100, 0.05)], [(0, 20), (3, 10)]) }
-
-fn write_files(closes: [Str], actions: [Str]) {
-  Fs.write_file("data/closes.csv", "symbol,date,close\n{closes.join("\n")}\n")
-  Fs.write_file("data/actions.csv", "{feed_header}\n{actions.join("\n")}\n")
-}
-
-fn load(trading_date: Str = "2027-01-07", earliest_date: Str = "2026-12-29") -> DatedDay {
-  window = Window.new(date(trading_date), date(earliest_date))
-  with DatedPriceFile, DatedActionFeed = CsvFolder { folder: grants.readable("data") } {
-    price_bands.load_dated(rules(), window, "closes.csv", "actions.csv")
-  }
-}
-
-fn describe(dated: DatedDay) -> List<Text> {
-  dated.day.outcomes.map((symbol, outcome) => match outcome {
-    :banded(band) => "{symbol}: {short(band.lower)} to {short(band.upper)}"
-    :refused(refusal) => "{symbol}: {refusal.name}"
-  })
-}
-
-fn short(price: Price) -> Text { price.text().without_trailing_zeros() }
-
-fn outcomes_of(closes: [Str], actions: [Str]) -> List<Text> {
-  write_files(closes, actions)
-  describe(load())
+fn load_for(trading_day: Int) -> DatedDay {
+  load_dated(Window.new(january(trading_day), readme_window().earliest_date))
 }
 
 test "the same files give each trading date its own band, and say what it came from" {
-  write_files(
+  dated.write_files(
     ["ACME,2027-01-05,140", "ACME,2027-01-06,148.30", "ACME,2027-01-07,99"],
     [
       "ACME,2027-01-06,dividend,,,5",
@@ -52,17 +29,17 @@ test "the same files give each trading date its own band, and say what it came f
     ],
   )
 
-  expect describe(load()) == ["ACME: 88.47 to 108.1"]
-  origin = load().origins["ACME"]
+  expect describe(load_dated().day) == ["ACME: 88.47 to 108.1"]
+  origin = load_dated().origins["ACME"]
   expect origin.close == LastClose { date: january(6), price: 148.30 }
   expect origin.actions == [
     AppliedAction { ex_date: january(7), action: :dividend(0.85) },
     AppliedAction { ex_date: january(7), action: split(3, 2) },
   ]
 
-  expect describe(load("2027-01-06")) == ["ACME: 121.5 to 148.5"]
-  expect describe(load("2027-01-08")) == ["ACME: 89.1 to 108.9"]
-  expect load("2027-01-08").origins["ACME"].actions == []
+  expect describe(load_for(6).day) == ["ACME: 121.5 to 148.5"]
+  expect describe(load_for(8).day) == ["ACME: 89.1 to 108.9"]
+  expect load_for(8).origins["ACME"].actions == []
 }
 
 test "an instrument that last traded before its ex-dates is adjusted for each in turn" {
@@ -74,22 +51,24 @@ test "an instrument that last traded before its ex-dates is adjusted for each in
 
   closes = ["THIN,2027-01-04,100", "THIN,2027-01-05,", "THIN,2027-01-06,"]
   actions = ["THIN,2027-01-{split_day},split,2,1,", "THIN,2027-01-{dividend_day},dividend,,,4"]
-  expect outcomes_of(closes, actions) == [outcome]
+  expect dated.outcomes_of(closes, actions) == [outcome]
 }
 
 test "a date with no trade needs a blank or no row, since a repeated close is taken for a trade" {
   (close, actions) = ("A,2027-01-04,100", ["A,2027-01-05,split,2,1,"])
-  expect outcomes_of([close], actions) == ["A: 45 to 55"]
-  expect outcomes_of([close, "A,2027-01-06,"], actions) == ["A: 45 to 55"]
-  expect outcomes_of([close, "A,2027-01-06,100"], actions) == ["A: 90 to 110"]
+  expect dated.outcomes_of([close], actions) == ["A: 45 to 55"]
+  expect dated.outcomes_of([close, "A,2027-01-06,"], actions) == ["A: 45 to 55"]
+  expect dated.outcomes_of([close, "A,2027-01-06,100"], actions) == ["A: 90 to 110"]
 }
 
 test "nothing is rounded between ex-dates" {
   closes = ["TRI,2027-01-04,10"]
   (first, last) = ("TRI,2027-01-05,split,3,1,", "TRI,2027-01-07,split,1,3,")
-  expect outcomes_of(closes, [first, "TRI,2027-01-06,dividend,,,1", last]) == ["TRI: 6.3 to 7.7"]
-  expect load().band("TRI").reference == 7
-  expect outcomes_of(closes, [first, "TRI,2027-01-06,dividend,,,4", last]) == ["TRI: no_value_left"]
+  expect dated.outcomes_of(closes, [first, "TRI,2027-01-06,dividend,,,1", last])
+    == ["TRI: 6.3 to 7.7"]
+  expect load_dated().band("TRI").reference == 7
+  expect dated.outcomes_of(closes, [first, "TRI,2027-01-06,dividend,,,4", last])
+    == ["TRI: no_value_left"]
 }
 
 test "two equal dividends are only a repeat if they're due on one ex-date" {
@@ -100,7 +79,7 @@ test "two equal dividends are only a repeat if they're due on one ex-date" {
   )
 
   actions = ["REP,2027-01-{first},dividend,,,1", "REP,2027-01-{second},dividend,,,1"]
-  expect outcomes_of(["REP,2027-01-04,50"], actions) == [outcome]
+  expect dated.outcomes_of(["REP,2027-01-04,50"], actions) == [outcome]
 }
 
 test "the close is the latest price from the earliest date up to the day before trading" {
@@ -116,38 +95,35 @@ test "the close is the latest price from the earliest date up to the day before 
     "NEW,2027-01-07,10",
   ]
 
-  expect outcomes_of(closes, [])
+  expect dated.outcomes_of(closes, [])
     == ["OLD: stale_close", "EDGE: 9 to 11", "FIX: 10.8 to 13.2", "DUP: conflicting_closes"]
-  expect load().band("NEW") fails :no_close
+  expect load_dated().band("NEW") fails :no_close
 }
 
 test "a stray action only refuses an instrument that it would be due for" {
   closes = ["BRK.B,2027-01-06,100"]
-  expect outcomes_of(closes, ["BRK-B,2027-01-07,split,2,1,"])
+  expect dated.outcomes_of(closes, ["BRK-B,2027-01-07,split,2,1,"])
     == ["BRK.B: unmatched_action", "BRK-B: no_close"]
-  expect outcomes_of(closes, ["BRK-B,2027-01-06,split,2,1,"])
+  expect dated.outcomes_of(closes, ["BRK-B,2027-01-06,split,2,1,"])
     == ["BRK.B: 90 to 110", "BRK-B: no_close"]
-  expect outcomes_of(closes, ["BRK-B,{each("2027-01-08", "2026-12-29")},split,2,1,"])
+  expect dated.outcomes_of(closes, ["BRK-B,{each("2027-01-08", "2026-12-29")},split,2,1,"])
     == ["BRK.B: 90 to 110"]
 }
 
 test "a kind that can't be adjusted for only refuses its own instrument, and only if it's due" {
   closes = ["PAR,2027-01-06,100", "OTH,2027-01-06,100"]
-  expect outcomes_of(closes, ["PAR,2027-01-07,spinoff,,,n/a"])
+  expect dated.outcomes_of(closes, ["PAR,2027-01-07,spinoff,,,n/a"])
     == ["PAR: unknown_action", "OTH: 90 to 110"]
-  expect outcomes_of(closes, ["par,2027-01-07,spinoff,,,n/a"])
+  expect dated.outcomes_of(closes, ["par,2027-01-07,spinoff,,,n/a"])
     == ["PAR: unmatched_action", "OTH: 90 to 110", "par: no_close"]
-  expect outcomes_of(closes, ["PAR,{each("2027-01-06", "2027-03-01")},spinoff,,,n/a"])
+  expect dated.outcomes_of(closes, ["PAR,{each("2027-01-06", "2027-03-01")},spinoff,,,n/a"])
     == ["PAR: 90 to 110", "OTH: 90 to 110"]
 }
 
 test "an undated load still fails for a kind that can't be adjusted for" {
-  write_files(["PAR,2027-01-06,100", "OTH,2027-01-06,100"], ["PAR,2027-01-07,spinoff,,,n/a"])
-  with PriceFile, ActionFeed = CsvFolder { folder: grants.readable("data") } {
-    expect price_bands.load(rules(), "closes.csv", "actions.csv") fails LoadError {
-      path: "actions.csv",
-      problem: :invalid(2, _),
-    }
+  dated.write_files(["PAR,2027-01-06,100", "OTH,2027-01-06,100"], ["PAR,2027-01-07,spinoff,,,n/a"])
+  with PriceFile, ActionFeed = data_folder() {
+    expect load() fails LoadError { path: "actions.csv", problem: :invalid(2, _) }
   }
 }
 
@@ -159,18 +135,18 @@ test "an unfinished announcement only refuses its own instrument, and only if it
     ("2027-01-07", "B: unknown_action"),
   )
 
-  expect outcomes_of(closes, ["B,{ex_date},{each("dividend", "split")},,,"])
+  expect dated.outcomes_of(closes, ["B,{ex_date},{each("dividend", "split")},,,"])
     == ["A: 90 to 110", outcome]
 }
 
 test "an unfinished announcement can be stray" {
-  expect outcomes_of(["BRK.B,2027-01-06,100"], ["BRK-B,2027-01-07,dividend,,,"])
+  expect dated.outcomes_of(["BRK.B,2027-01-06,100"], ["BRK-B,2027-01-07,dividend,,,"])
     == ["BRK.B: unmatched_action", "BRK-B: no_close"]
 }
 
 test "an announcement that's filled in partly or wrongly still fails the load" {
-  write_files(["B,2027-01-06,100"], ["B,2027-03-01,{each("split,2,,", "dividend,,,TBA")}"])
-  expect load() fails LoadError { path: "actions.csv", problem: :invalid(2, _) }
+  dated.write_files(["B,2027-01-06,100"], ["B,2027-03-01,{each("split,2,,", "dividend,,,TBA")}"])
+  expect load_dated() fails LoadError { path: "actions.csv", problem: :invalid(2, _) }
 }
 
 type Symbol = a | b
@@ -187,14 +163,14 @@ table cells(announcement: Announcement) -> Str {
 test "any feed with unfinished announcements loads, and has no band for one that's due" (
   feed: List<(Symbol, DayOfJanuary, Announcement)>,
 ) {
-  write_files(
+  dated.write_files(
     ["a,2027-01-04,100", "b,2027-01-06,100"],
     feed
       .map(((symbol, day, announcement)) => "{symbol.name},{january(day)},{cells(announcement)}")
       .map(line => line[..]),
   )
 
-  outcomes = load().day.outcomes
+  outcomes = load_dated().day.outcomes
   for (own, close_day) in [(Symbol.a, 4), (Symbol.b, 6)] {
     is_waiting = feed.any(
       ((symbol, day, announcement)) => symbol == own
@@ -207,62 +183,61 @@ test "any feed with unfinished announcements loads, and has no band for one that
 
 test "a bad date or a missing column fails the load, with its file and line" {
   ex_date = each("2027-02-30", "07/01/2027", "2027-1-7", "")
-  write_files(["ACME,2027-01-06,100"], ["ACME,{ex_date},split,2,1,"])
-  expect load() fails LoadError { path: "actions.csv", problem: :invalid(2, _) }
+  dated.write_files(["ACME,2027-01-06,100"], ["ACME,{ex_date},split,2,1,"])
+  expect load_dated() fails LoadError { path: "actions.csv", problem: :invalid(2, _) }
 
   Fs.write_file("data/closes.csv", "symbol,close\nACME,100\n")
-  expect load() fails LoadError { path: "closes.csv", problem: :invalid(1, _) }
+  expect load_dated() fails LoadError { path: "closes.csv", problem: :invalid(1, _) }
 }
 
 test "there are no bands unless the earliest date comes first" {
-  write_files(["ACME,2027-01-06,100"], [])
-  expect load("2027-01-07", "2027-01-07") fails WindowError { .. }
+  expect Window.new(january(7), january(7)) fails WindowError { .. }
 }
 
 test "a row that would be left out still has to be well formed" {
-  write_files(["ACME,2027-01-06,100"], ["ACME,2027-03-01,split,2,,"])
-  expect load() fails LoadError { path: "actions.csv", problem: :invalid(2, _) }
-  write_files(["ACME,2027-01-06,100", "ACME,2027-01-07,n/a"], [])
-  expect load() fails LoadError { path: "closes.csv", problem: :invalid(3, _) }
+  dated.write_files(["ACME,2027-01-06,100"], ["ACME,2027-03-01,split,2,,"])
+  expect load_dated() fails LoadError { path: "actions.csv", problem: :invalid(2, _) }
+  dated.write_files(["ACME,2027-01-06,100", "ACME,2027-01-07,n/a"], [])
+  expect load_dated() fails LoadError { path: "closes.csv", problem: :invalid(3, _) }
 }
 
 test "two stray quotes in cells that aren't read don't swallow a split" {
-  write_files(
+  dated.write_files(
     ["B,2027-01-06,100"],
     [`A,2026-10-07,spinoff,,,"x`, "B,2027-01-07,split,2,1,", `C,2027-03-07,spinoff,,,z"`],
   )
 
-  expect load() fails LoadError { path: "actions.csv", problem: :invalid(2, _) }
+  expect load_dated() fails LoadError { path: "actions.csv", problem: :invalid(2, _) }
 }
 
 test "two stray quotes don't swallow the latest close" {
-  write_files([], [])
+  dated.write_files([], [])
   rows = "B,2027-01-06,7,\nA,2027-01-05,80,\"\nA,2027-01-06,100,\"\n"
   Fs.write_file("data/closes.csv", "symbol,date,close,note\n{rows}")
-  expect load() fails LoadError { path: "closes.csv", problem: :invalid(3, _) }
+  expect load_dated() fails LoadError { path: "closes.csv", problem: :invalid(3, _) }
 }
 
 test "wherever a dated file is cut, unless it's just after a line break, there are no bands" {
-  write_files(["ÅF,2027-01-06,148.30"], ["ÅF,2027-01-07,dividend,,,0.85"])
+  dated.write_files(["ÅF,2027-01-06,148.30"], ["ÅF,2027-01-07,dividend,,,0.85"])
   path = each("closes.csv", "actions.csv")
   whole = Fs.files["data/{path}"]
   for size in 0..whole.size {
     if whole[..size].ends_with("\n") { continue }
     Fs.write_file("data/{path}", whole[..size])
-    expect load() fails LoadError { path, problem: :invalid(_, _) }
+    expect load_dated() fails LoadError { path, problem: :invalid(_, _) }
   }
 }
 
 test "whatever the disk does, a dated band that's given was adjusted" {
-  write_files(["ACME,2027-01-04,100"], ["ACME,2027-01-05,split,2,1,"])
+  dated.write_files(["ACME,2027-01-04,100"], ["ACME,2027-01-05,split,2,1,"])
   simulate(() => {
-    dated = load() catch LoadError(_) { return }
-    expect dated.band("ACME").reference == 50
+    loaded = load_dated() catch LoadError(_) { return }
+    expect loaded.band("ACME").reference == 50
   })
 }
 
 test "a dated file that wasn't read is never taken for an empty one" {
-  write_files(["ACME,2027-01-06,100"], [])
+  dated.write_files(["ACME,2027-01-06,100"], [])
   reads = ["actions.csv", "closes.csv", "actions.csv"]
   spoiled = each(0..reads.size)
   path = reads[spoiled]
@@ -271,5 +246,5 @@ test "a dated file that wasn't read is never taken for an empty one" {
     each((:canceled, :canceled), (:failed(:missing), :missing))
 
   Fs.read.answer_next(answer)
-  expect load() fails LoadError { path, problem }
+  expect load_dated() fails LoadError { path, problem }
 }

@@ -1,19 +1,15 @@
 // These see only what a user's tests would.
 
-import price_bands { DatedActionFeed, DatedDay, DatedPriceFile, LoadError, Price, Window }
+import price_bands { DatedActionFeed, DatedDay, DatedPriceFile, LoadError, Price }
 import sim
 import tasks
-import ../samples { date, january, sample_rules }
+import ../samples { january }
+import ./helpers { failure_message, load_dated }
 
 with price_bands
 
-fn load() -> DatedDay {
-  window = Window.new(trading_date: january(7), earliest_date: date("2026-12-29"))
-  price_bands.load_dated(sample_rules(), window, "closes.csv", "actions.csv")
-}
-
 test "a dated day is loaded from the two paths that were named" {
-  expect load().day.outcomes.is_empty()
+  expect load_dated().day.outcomes.is_empty()
   expect DatedPriceFile.read_dated_closes.calls[0].args.path == "closes.csv"
   expect DatedActionFeed.read_dated_actions.calls[0].args.path == "actions.csv"
 }
@@ -27,7 +23,7 @@ test "an instrument that last traded before its ex-dates is adjusted, from the f
   DatedPriceFile.set_close("THIN", january(6), none)
   DatedActionFeed.add_split("THIN", january(split_day), new_shares: 2, old_shares: 1)
   DatedActionFeed.add_dividend("THIN", january(dividend_day), 4)
-  band = load().band("THIN")
+  band = load_dated().band("THIN")
   expect band.lower == lower and band.upper == upper
 }
 
@@ -36,7 +32,7 @@ test "the fake price file replaces only the close of that symbol and date" {
   DatedPriceFile.set_close("BOLT", january(6), 70)
   DatedPriceFile.set_close("ACME", january(6), 80)
   DatedPriceFile.set_close("ACME", january(5), 90)
-  expect load().band("ACME").reference == 80 and load().band("BOLT").reference == 70
+  expect load_dated().band("ACME").reference == 80 and load_dated().band("BOLT").reference == 70
 }
 
 test "the fake price file takes a market's history, one close at a time" {
@@ -46,7 +42,7 @@ test "the fake price file takes a market's history, one close at a time" {
   }
 
   DatedPriceFile.set_close("S7", january(6), 80)
-  dated = load()
+  dated = load_dated()
   expect dated.day.outcomes.size == 5_000
   expect dated.band("S7").lower == 72 and dated.band("S7").upper == 88
   expect dated.band("S8").lower == 45 and dated.band("S8").upper == 55
@@ -55,19 +51,16 @@ test "the fake price file takes a market's history, one close at a time" {
 test "the fake feed can bring about a repeated or an unknown action" {
   DatedPriceFile.set_close("ACME", january(6), 100)
   for _ in 0..2 { DatedActionFeed.add_dividend("ACME", january(7), 4) }
-  expect load().band("ACME") fails :repeated_action
+  expect load_dated().band("ACME") fails :repeated_action
 
   DatedActionFeed.add_unknown("ACME", january(7))
-  expect load().band("ACME") fails :unknown_action
+  expect load_dated().band("ACME") fails :unknown_action
 }
 
 // Another task may add to the feed during a load, and then the load has to be made again.
 fn load_when_still() -> DatedDay {
   loop {
-    return load() catch LoadError {
-      problem: :unreadable("the files changed during the load"),
-      ..,
-    } {
+    return load_dated() catch LoadError { problem: :unreadable(helpers.files_changed), .. } {
       continue
     }
   }
@@ -80,12 +73,7 @@ test "tasks that fill the dated fakes and load from them at the same time lose n
     load_when_still().band(symbol).reference
   }))
 
-  expect references == [96, 96, 96] and load().origins.size == 3
-}
-
-fn failure_message() -> Text {
-  _ = load() catch LoadError(e) { return "{e}" }
-  "loaded"
+  expect references == [96, 96, 96] and load_dated().origins.size == 3
 }
 
 test "there are no bands without the dated price file, and its reason is passed on" {
@@ -98,7 +86,7 @@ test "there are no bands without the dated price file, and its reason is passed 
   )
 
   DatedPriceFile.read_dated_closes.answer_next(answer)
-  expect failure_message() == message
+  expect failure_message(() => load_dated().day) == message
 }
 
 test "there are no bands without the dated feed, and its reason is passed on" {
@@ -111,5 +99,5 @@ test "there are no bands without the dated feed, and its reason is passed on" {
   )
 
   DatedActionFeed.read_dated_actions.answer_next(answer)
-  expect failure_message() == message
+  expect failure_message(() => load_dated().day) == message
 }

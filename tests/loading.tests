@@ -1,15 +1,11 @@
 // These see only what a user's tests would.
 
-import price_bands { ActionFeed, Day, LoadError, PriceFile }
+import price_bands { ActionFeed, LoadError, PriceFile }
 import sim
 import tasks
-import ../samples { sample_rules }
+import ./helpers { failure_message, load }
 
 with price_bands
-
-fn load() -> Day {
-  price_bands.load(sample_rules(), "closes.csv", "actions.csv")
-}
 
 test "a day is loaded from the two paths that were named" {
   PriceFile.set_close("ACME", 100)
@@ -69,11 +65,6 @@ test "the price file isn't blamed when the feed uses up the time" {
   }
 }
 
-fn failure_message() -> Text {
-  _ = load() catch LoadError(e) { return "{e}" }
-  "loaded"
-}
-
 test "the price file's failure is passed on, with its reason" {
   (answer, message): (PriceFile.read_closes, Text) = each(
     (:failed(:missing), "closes.csv is missing"),
@@ -84,7 +75,7 @@ test "the price file's failure is passed on, with its reason" {
   )
 
   PriceFile.read_closes.answer_next(answer)
-  expect failure_message() == message
+  expect failure_message(() => load()) == message
 }
 
 test "the action feed's failure is passed on, with its reason" {
@@ -97,5 +88,5 @@ test "the action feed's failure is passed on, with its reason" {
   )
 
   ActionFeed.read_actions.answer_next(answer)
-  expect failure_message() == message
+  expect failure_message(() => load()) == message
 }

@@ -1,18 +1,16 @@
 // Loads during which both files go from one version to another.
 
-import grants
 import price_bands {
-  ActionFeed, Close, CorporateAction, CsvFolder, DatedAction, DatedActionFeed, DatedClose,
-  DatedPriceFile, Day, LoadError, PriceFile, Window,
+  ActionFeed, Close, CorporateAction, DatedAction, DatedActionFeed, DatedClose, DatedPriceFile, Day,
+  LoadError, PriceFile,
 }
 import system { FakeDisk }
-import ../samples { date, january, sample_rules, split }
-
-const changed = "the files changed during the load"
+import ../samples { january, readme_rules, split }
+import ./helpers { DayKind, data_folder, files_changed }
 
 // In both folders, A has 45 to 55. The files have dates, which an undated load ignores.
 fn disk_with_versions() -> FakeDisk {
-  feed_header = "symbol,ex_date,action,new_shares,old_shares,amount\n"
+  feed_header = "{DayKind.dated.feed_header}\n"
   var disk = FakeDisk.new()
   disk.write_file("data/old/closes.csv", "symbol,date,close\nA,2027-01-06,100\n")
   disk.write_file("data/old/actions.csv", "{feed_header}A,2027-01-07,split,2,1,\n")
@@ -60,38 +58,25 @@ Linked is DatedActionFeed {
   }
 }
 
-fn window() -> Window {
-  Window.new(trading_date: january(7), earliest_date: date("2026-12-29"))
-}
-
-fn load(is_dated: Bool) -> Day {
-  if is_dated {
-    price_bands.load_dated(sample_rules(), window(), "closes.csv", "actions.csv").day
-  } else {
-    price_bands.load(sample_rules(), "closes.csv", "actions.csv")
-  }
-}
-
-fn load_linked(is_dated: Bool, from: Str, to: Str) -> Day {
-  folder = CsvFolder { folder: grants.readable("data") }
-  with PriceFile, ActionFeed, DatedPriceFile, DatedActionFeed = folder {
+fn load_linked(kind: DayKind, from: Str, to: Str) -> Day {
+  with PriceFile, ActionFeed, DatedPriceFile, DatedActionFeed = data_folder() {
     with Link = Turns { from, to } {
-      with PriceFile, ActionFeed, DatedPriceFile, DatedActionFeed = Linked {} { load(is_dated) }
+      with PriceFile, ActionFeed, DatedPriceFile, DatedActionFeed = Linked {} { kind.load() }
     }
   }
 }
 
 test "a switch between the reads of the two files doesn't mix their versions" {
   (from, to) = each(("old", "new"), ("new", "old"))
-  expect load_linked(is_dated: each(false, true), from, to) fails LoadError {
+  expect load_linked(each(DayKind.all), from, to) fails LoadError {
     path: "actions.csv",
-    problem: :unreadable(changed),
+    problem: :unreadable(files_changed),
   }
 }
 
 test "with no switch, each version gives its band" {
   folder = each("old", "new")
-  band = load_linked(is_dated: each(false, true), folder, folder).band("A")
+  band = load_linked(each(DayKind.all), folder, folder).band("A")
   expect band.lower == 45 and band.upper == 55
 }
 
@@ -114,7 +99,7 @@ fn Version.actions(self) -> List<CorporateAction> {
   })
 }
 
-fn Version.day(self) -> Day { Day.new(sample_rules(), @closes(), @actions()) }
+fn Version.day(self) -> Day { Day.new(readme_rules(), @closes(), @actions()) }
 
 // Provides `first` for `switch_at` reads, and then `second`. Like a database that isn't asked to
 // sort, it may list the same rows in another order each time.
@@ -155,15 +140,15 @@ test "whenever the files are replaced, a load gives one version's day, or says t
   first: Version,
   second: Version,
 ) {
-  for is_dated in [false, true] {
+  for kind in DayKind.all {
     for switch_at in 0..5 {
       with PriceFile, ActionFeed, DatedPriceFile, DatedActionFeed = Versions {
         first,
         second,
         switch_at,
       } {
-        day = load(is_dated) catch LoadError(e) {
-          expect e.problem == :unreadable(changed) and 0 < switch_at < PriceFile.reads
+        day = kind.load() catch LoadError(e) {
+          expect e.problem == :unreadable(files_changed) and 0 < switch_at < PriceFile.reads
           continue
         }
 
@@ -175,10 +160,10 @@ test "whenever the files are replaced, a load gives one version's day, or says t
 
 test "sources that keep their rows give their day, in whatever order they list them" (
   only: Version,
-  is_dated: Bool,
+  kind: DayKind,
 ) {
   var versions = Versions { first: only, second: only, switch_at: 0 }
   with PriceFile, ActionFeed, DatedPriceFile, DatedActionFeed = edit versions {
-    expect load(is_dated) == only.day()
+    expect kind.load() == only.day()
   }
 }
