@@ -1,9 +1,12 @@
-// These see only what a user's tests would.
+// Loading both kinds of day through the ports, as a user's tests would.
 
-import price_bands { ActionFeed, LoadError, PriceFile }
+import price_bands {
+  ActionFeed, DatedActionFeed, DatedPriceFile, LoadError, Price, PriceFile, ReadProblem,
+}
 import sim
 import tasks
-import ./helpers { failure_message, load }
+import ../samples { january }
+import ./helpers { DayKind, failure_message, load, load_dated }
 
 with price_bands
 
@@ -17,10 +20,23 @@ test "a day is loaded from the two paths that were named" {
   expect ActionFeed.read_actions.calls[0].args.path == "actions.csv"
 }
 
-test "the fake price file keeps a symbol's latest close" {
-  PriceFile.set_close("ACME", 100)
-  PriceFile.set_close("ACME", 80)
-  expect load().band("ACME").reference == 80
+test "a dated day is loaded from the two paths that were named" {
+  expect load_dated().day.outcomes.is_empty()
+  expect DatedPriceFile.read_dated_closes.calls[0].args.path == "closes.csv"
+  expect DatedActionFeed.read_dated_actions.calls[0].args.path == "actions.csv"
+}
+
+test "an instrument that last traded before its ex-dates is adjusted, from the fakes" {
+  (split_day, dividend_day, lower, upper): (Int, Int, Price, Price) =
+    each((5, 7, 41.40, 50.60), (7, 5, 43.20, 52.80), (5, 5, 43.20, 52.80))
+
+  DatedPriceFile.set_close("THIN", january(4), 100)
+  DatedPriceFile.set_close("THIN", january(5), none)
+  DatedPriceFile.set_close("THIN", january(6), none)
+  DatedActionFeed.add_split("THIN", january(split_day), new_shares: 2, old_shares: 1)
+  DatedActionFeed.add_dividend("THIN", january(dividend_day), 4)
+  band = load_dated().band("THIN")
+  expect band.lower == lower and band.upper == upper
 }
 
 test "an action under another spelling is noticed, whatever the source" {
@@ -65,28 +81,55 @@ test "the price file isn't blamed when the feed uses up the time" {
   }
 }
 
-test "the price file's failure is passed on, with its reason" {
-  (answer, message): (PriceFile.read_closes, Text) = each(
-    (:failed(:missing), "closes.csv is missing"),
-    (:failed(:invalid(7, "bad")), "closes.csv, line 7: bad"),
-    (:timed_out, "reading closes.csv timed out"),
-    (:canceled, "reading closes.csv was canceled"),
-    (:malformed, "closes.csv can't be read: the call to its provider broke"),
-  )
-
-  PriceFile.read_closes.answer_next(answer)
-  expect failure_message(() => load()) == message
+// Each way that a read can fail, and what a person is told of the file `@`.
+table Fault | case_name: Str | problem: ReadProblem? | message: Str {
+  missing   | "failed"       | :missing              | "@ is missing"
+  invalid   | "failed"       | :invalid(7, "bad")    | "@, line 7: bad"
+  timed_out | "timed_out"    | none                  | "reading @ timed out"
+  canceled  | "canceled"     | none                  | "reading @ was canceled"
+  malformed | "malformed"    | none                  | "@ can't be read: the call to its provider broke"
 }
 
-test "the action feed's failure is passed on, with its reason" {
-  (answer, message): (ActionFeed.read_actions, Text) = each(
-    (:failed(:missing), "actions.csv is missing"),
-    (:failed(:invalid(7, "bad")), "actions.csv, line 7: bad"),
-    (:timed_out, "reading actions.csv timed out"),
-    (:canceled, "reading actions.csv was canceled"),
-    (:malformed, "actions.csv can't be read: the call to its provider broke"),
-  )
+// What a case of an answer can hold.
+trait Held builds { for_fault(fault: Fault) -> Self? }
 
-  ActionFeed.read_actions.answer_next(answer)
-  expect failure_message(() => load()) == message
+ReadProblem is Held {
+  fn for_fault(fault: Fault) -> ReadProblem? { fault.problem }
+}
+
+List<Row> is Held {
+  fn for_fault(_fault: Fault) -> List<Row>? { none }
+}
+
+// Each port's answer is a type of its own, so this finds the fault's case by its name.
+fn answer_for<Answer: variant of Held>(fault: Fault) -> Answer {
+  for case in Answer {
+    if case.name == fault.case_name {
+      return case {
+        for _<Part> => Part.for_fault(fault) else panic("only `failed` holds anything")
+      }
+    }
+  }
+
+  panic("every port has these cases")
+}
+
+test "there are no bands without the price file, and its reason is passed on" {
+  (kind, fault) = (each(DayKind.all), each(Fault.all))
+  match kind {
+    :undated => PriceFile.read_closes.answer_next(answer_for(fault))
+    :dated => DatedPriceFile.read_dated_closes.answer_next(answer_for(fault))
+  }
+
+  expect failure_message(() => kind.load()) == fault.message.replace("@", "closes.csv")
+}
+
+test "there are no bands without the feed, and its reason is passed on" {
+  (kind, fault) = (each(DayKind.all), each(Fault.all))
+  match kind {
+    :undated => ActionFeed.read_actions.answer_next(answer_for(fault))
+    :dated => DatedActionFeed.read_dated_actions.answer_next(answer_for(fault))
+  }
+
+  expect failure_message(() => kind.load()) == fault.message.replace("@", "actions.csv")
 }
