@@ -1,12 +1,8 @@
 // Loads a million dated closes from real files, in three shapes, and checks each outcome.
 
-import grants
-import io
-import price_bands {
-  CsvFolder, DatedActionFeed, DatedDay, DatedPriceFile, Rules, TickGrid, TickStep, Tier, Tiers,
-  Window,
-}
+import price_bands { DatedActionFeed, DatedDay, DatedPriceFile, Window }
 import time { Date }
+import ./markets { flat_rules, load_from_files }
 
 const rows = 1_000_000
 const trading_date = Date { year: 3000, month: 1, day: 7 }
@@ -21,27 +17,16 @@ fn days_ago(count: Int) -> Date {
 }
 
 fn load(closes: Str, actions: Str) -> DatedDay {
-  io.make_folders("tmp/dated_market")
-  io.save("tmp/dated_market/closes.csv", "symbol,date,close\n{closes}")
-  io.save(
-    "tmp/dated_market/actions.csv",
+  window = Window.new(trading_date, earliest_date: days_ago(rows))
+  (dated, elapsed) = load_from_files(
+    "tmp/dated_market",
+    "symbol,date,close\n{closes}",
     "symbol,ex_date,action,new_shares,old_shares,amount\n{actions}",
+    folder => with DatedPriceFile, DatedActionFeed = folder {
+      price_bands.load_dated(flat_rules(), window, "closes.csv", "actions.csv")
+    },
   )
 
-  rules = Rules {
-    ticks: TickGrid.new([TickStep { from: 0, tick: 0.01 }]),
-    tiers: Tiers.new([Tier { from: 0, percent: 10 }]),
-  }
-
-  window = Window.new(trading_date, earliest_date: days_ago(rows))
-  folder = CsvFolder { folder: grants.readable("tmp/dated_market") }
-  start = Clock.monotonic()
-  dated = with DatedPriceFile, DatedActionFeed = folder {
-    price_bands.load_dated(rules, window, "closes.csv", "actions.csv")
-  }
-
-  elapsed = Clock.monotonic() - start
-  io.remove_tree("tmp/dated_market")
   Log.line("a load took {elapsed}")
   if elapsed > time_limit { fail Wrong { what: "the time" } }
   dated

@@ -1,11 +1,9 @@
 // Changes each of a million instruments in a dated day, and checks each band against plain
 // arithmetic in cents. Changes that each copied or searched the day would take hours.
 
-import price_bands {
-  DatedAction, DatedClose, DatedDay, Percent, Price, Rules, Split, TickGrid, TickStep, Tier, Tiers,
-  Window,
-}
+import price_bands { DatedAction, DatedClose, DatedDay, Percent, Split, Window }
 import time { Date }
+import ./markets { cents, flat_rules }
 
 const instruments = 1_000_000
 const yesterday = Date { year: 2027, month: 1, day: 6 }
@@ -14,14 +12,7 @@ const today = Date { year: 2027, month: 1, day: 7 }
 // The changes take under a second, and the rest allows for a slow or busy machine.
 const time_limit = 30s
 
-fn cents(count: Size) -> Price { Price.units(count * 1_000_000) }
-
 fn make_day() -> DatedDay {
-  rules = Rules {
-    ticks: TickGrid.new([TickStep { from: 0, tick: 0.01 }]),
-    tiers: Tiers.new([Tier { from: 0, percent: 10 }]),
-  }
-
   closes = List.filled_by(instruments, n => DatedClose {
     symbol: "S{n}",
     date: yesterday,
@@ -34,7 +25,7 @@ fn make_day() -> DatedDay {
     action: :split(Split { new_shares: 3, old_shares: 1 }),
   })
 
-  DatedDay.new(rules, Window.new(today, yesterday), closes, actions)
+  DatedDay.new(flat_rules(), Window.new(today, yesterday), closes, actions)
 }
 
 fn percent_for(n: Int) -> Int { 1 + n % 99 }

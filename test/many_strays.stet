@@ -1,11 +1,8 @@
 // Loads a million closes beside a million stray actions from real files, and checks each outcome.
 // Half of the strays look like a close's symbol. Comparing every pair would take hours.
 
-import grants
-import io
-import price_bands {
-  ActionFeed, CsvFolder, Outcome, PriceFile, Rules, TickGrid, TickStep, Tier, Tiers,
-}
+import price_bands { ActionFeed, Outcome, PriceFile }
+import ./markets { flat_rules, load_from_files }
 
 const instruments = 1_000_000
 
@@ -30,22 +27,12 @@ fn main() -> u8 {
     actions.add("{stray_symbol(n)},split,2,1,\n")
   }
 
-  io.make_folders("tmp/many_strays")
-  io.save("tmp/many_strays/closes.csv", closes)
-  io.save("tmp/many_strays/actions.csv", actions)
+  (day, elapsed) = load_from_files("tmp/many_strays", closes, actions, folder => {
+    with PriceFile, ActionFeed = folder {
+      price_bands.load(flat_rules(), "closes.csv", "actions.csv")
+    }
+  })
 
-  rules = Rules {
-    ticks: TickGrid.new([TickStep { from: 0, tick: 0.01 }]),
-    tiers: Tiers.new([Tier { from: 0, percent: 10 }]),
-  }
-
-  start = Clock.monotonic()
-  day = with PriceFile, ActionFeed = CsvFolder { folder: grants.readable("tmp/many_strays") } {
-    price_bands.load(rules, "closes.csv", "actions.csv")
-  }
-
-  elapsed = Clock.monotonic() - start
-  io.remove_tree("tmp/many_strays")
   if elapsed > time_limit {
     Log.line("the load took {elapsed}")
     return 1

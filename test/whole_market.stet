@@ -1,14 +1,9 @@
 // Loads a large market from real files, and checks each band against plain arithmetic in cents.
 
-import grants
-import io
-import price_bands {
-  ActionFeed, CsvFolder, Price, PriceFile, Rules, TickGrid, TickStep, Tier, Tiers,
-}
+import price_bands { ActionFeed, PriceFile }
+import ./markets { cents, flat_rules, load_from_files }
 
 const instruments = 200_000
-
-fn cents(count: Size) -> Price { Price.units(count * 1_000_000) }
 
 fn main() -> u8 {
   var closes = "symbol,close\n", actions = "symbol,action,new_shares,old_shares,amount\n"
@@ -17,20 +12,12 @@ fn main() -> u8 {
     actions.add("S{n},split,3,2,\nS{n},dividend,,,0.25\n")
   }
 
-  io.make_folders("tmp/whole_market")
-  io.save("tmp/whole_market/closes.csv", closes)
-  io.save("tmp/whole_market/actions.csv", actions)
+  (day, _) = load_from_files("tmp/whole_market", closes, actions, folder => {
+    with PriceFile, ActionFeed = folder {
+      price_bands.load(flat_rules(), "closes.csv", "actions.csv")
+    }
+  })
 
-  rules = Rules {
-    ticks: TickGrid.new([TickStep { from: 0, tick: 0.01 }]),
-    tiers: Tiers.new([Tier { from: 0, percent: 10 }]),
-  }
-
-  day = with PriceFile, ActionFeed = CsvFolder { folder: grants.readable("tmp/whole_market") } {
-    price_bands.load(rules, "closes.csv", "actions.csv")
-  }
-
-  io.remove_tree("tmp/whole_market")
   for n in 0..instruments {
     band = day.band("S{n}")
     thirds = (1000 + n - 25) * 2
