@@ -341,3 +341,22 @@ test "a line break in any cell fails the file at the line where that cell begins
   text = grid.map(cells => "{cells.join(",")}\n").join("")
   expect layout.symbols_in(text) fails BadLine { line: at + 1, .. }
 }
+
+test "terms that don't suit their kind are reported last if undated, and in their turn if dated" {
+  reason = "a split needs new_shares and old_shares, and no amount"
+  (unsuited, unreadable) = ("A,split,2,,", "B,split,0,1,")
+  expect parse_actions("{header}{unsuited}\n{unsuited}\n") fails BadLine { line: 2, reason }
+  expect parse_actions("{header}{unsuited}\n{unreadable}\n") fails BadLine { line: 3, .. }
+  expect parse_actions("note,{header}\"x\ny\",{unsuited}\n") fails BadLine {
+    line: 2,
+    reason: "a quoted cell holds a line break, or has a stray quote",
+  }
+
+  expect parse_dated_actions(
+    "{dated_header}2027-01-05,{unsuited}\n2027-01-05,{unreadable}\n"
+  ) fails BadLine { line: 2, reason }
+  expect parse_dated_actions("note,{dated_header}\"x\ny\",2027-01-05,{unsuited}\n") fails BadLine {
+    line: 2,
+    reason,
+  }
+}

@@ -4,7 +4,7 @@ import price_bands { ActionFeed, LoadError, PriceFile, ReadProblem }
 import sim
 import system { FakeDisk }
 import tasks
-import ./helpers { DayKind, data_folder, failure_message, load }
+import ./helpers { DayKind, data_folder, describe, failure_message, load }
 
 const undated = DayKind.undated
 const feed_header = undated.feed_header
@@ -29,6 +29,15 @@ fn message(actions_path: Str) -> Text { failure_message(() => load(actions_path:
 test "a day is loaded from a folder" {
   band = load().band("ACME")
   expect band.lower == 45 and band.upper == 55
+}
+
+test "an undated load ignores dates and currencies" {
+  Fs.write_file("data/closes.csv", "symbol,date,close\nA,2026-01-05,100\n")
+  Fs.write_file(
+    "data/actions.csv",
+    "{feed_header},ex_date,currency\nA,dividend,,,5,2027-03-01,GBp\n",
+  )
+  expect describe(load()) == ["A: 85.5 to 104.5"]
 }
 
 test "a feed with only its header is a day without actions, and an empty one isn't" {
@@ -132,6 +141,17 @@ test "two stray quotes don't swallow the splits between them" {
 test "a stray quote in the header doesn't swallow the first row" {
   Fs.write_file("data/actions.csv", "{feed_header},\"note\nA,split,2,1,,x\"\n")
   expect message("actions.csv") == "actions.csv, line 1: {broken_cell}"
+}
+
+test "a misplaced quote or CR is reported for what it does to its row" {
+  (text, reason) = each(
+    ("symbol,close\nA,\"100\n\"\n", "close: must be a number with at most 8 decimal places"),
+    ("symbol,close\nA,100\rB,100\n", "a CR isn't followed by an LF"),
+    ("symbol,name,close\nA,12\" Vinyl,100\n", "an unquoted cell contains a quote"),
+  )
+
+  Fs.write_file("data/closes.csv", text)
+  expect load() fails LoadError { path: "closes.csv", problem: :invalid(2, reason) }
 }
 
 test "a quoted cell can hold commas and quotes" {

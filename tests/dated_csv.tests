@@ -71,6 +71,13 @@ test "nothing is rounded between ex-dates" {
     == ["TRI: no_value_left"]
 }
 
+test "ratios are multiplied as they're written" {
+  (ratio, outcome) = each(("101,100", "A: 86.49 to 105.7"), ("1010000,1000000", "A: too_large"))
+  splits = [4, 5, 6, 7].map(day => "A,{january(day)},split,{ratio},")
+  expect dated.outcomes_of(["A,2026-12-29,100"], splits) == [outcome]
+  if ratio == "101,100" { expect load_dated().band("A").reference == 96.09803444 }
+}
+
 test "two equal dividends are only a repeat if they're due on one ex-date" {
   (first, second, outcome) = each(
     ("05", "06", "REP: 43.2 to 52.8"),
@@ -110,6 +117,12 @@ test "a stray action only refuses an instrument that it would be due for" {
     == ["BRK.B: 90 to 110"]
 }
 
+test "a spelling that changed recently is two instruments, and only one gets the split" {
+  closes = ["BRK-B,2027-01-04,100", "BRK.B,2027-01-06,100"]
+  expect dated.outcomes_of(closes, ["BRK-B,2027-01-07,split,2,1,"])
+    == ["BRK-B: 45 to 55", "BRK.B: 90 to 110"]
+}
+
 test "a kind that can't be adjusted for only refuses its own instrument, and only if it's due" {
   closes = ["PAR,2027-01-06,100", "OTH,2027-01-06,100"]
   expect dated.outcomes_of(closes, ["PAR,2027-01-07,spinoff,,,n/a"])
@@ -137,6 +150,12 @@ test "an unfinished announcement only refuses its own instrument, and only if it
 
   expect dated.outcomes_of(closes, ["B,{ex_date},{each("dividend", "split")},,,"])
     == ["A: 90 to 110", outcome]
+}
+
+test "a finished announcement has to replace its unfinished row" {
+  (closes, finished) = (["B,2027-01-06,100"], "B,2027-01-07,dividend,,,4")
+  expect dated.outcomes_of(closes, [finished]) == ["B: 86.4 to 105.6"]
+  expect dated.outcomes_of(closes, [finished, "B,2027-01-07,dividend,,,"]) == ["B: unknown_action"]
 }
 
 test "an unfinished announcement can be stray" {
@@ -188,6 +207,11 @@ test "a bad date or a missing column fails the load, with its file and line" {
 
   Fs.write_file("data/closes.csv", "symbol,close\nACME,100\n")
   expect load_dated() fails LoadError { path: "closes.csv", problem: :invalid(1, _) }
+}
+
+test "if both dated files are missing, the price file is named" {
+  Fs.write_file("data/other.csv", "")
+  expect load_dated() fails LoadError { path: "closes.csv", problem: :missing }
 }
 
 test "there are no bands unless the earliest date comes first" {

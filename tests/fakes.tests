@@ -7,7 +7,7 @@ import price_bands {
 import sim
 import tasks
 import ../samples { january, split }
-import ./helpers { load, load_dated }
+import ./helpers { describe, load, load_dated }
 
 with price_bands
 
@@ -35,6 +35,20 @@ test "the fake price file keeps a symbol's latest close" {
   PriceFile.set_close("ACME", 100)
   PriceFile.set_close("ACME", 80)
   expect load().band("ACME").reference == 80
+}
+
+test "a close that's replaced goes to the end of a short list" {
+  PriceFile.set_close("A", 100)
+  PriceFile.set_close("B", 100)
+  PriceFile.set_close("A", 80)
+  expect load().outcomes.keys() == ["B", "A"]
+}
+
+test "a close that's replaced keeps its place in a long list" {
+  for n in 0..1_500 { PriceFile.set_close("S{n}", 50) }
+  PriceFile.set_close("S0", 80)
+  outcomes = describe(load())
+  expect outcomes.size == 1_500 and outcomes[0] == "S0: 72 to 88"
 }
 
 test "the fake feed keeps a repeated action, so that a test can bring about its refusal" {

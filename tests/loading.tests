@@ -5,8 +5,8 @@ import price_bands {
 }
 import sim
 import tasks
-import ../samples { january }
-import ./helpers { DayKind, failure_message, load, load_dated }
+import ../samples { date, january }
+import ./helpers { DayKind, describe, failure_message, files_changed, load, load_dated }
 
 with price_bands
 
@@ -61,6 +61,16 @@ test "a read that was cut off says so" {
   expect load() fails LoadError { path: "closes.csv", problem: :timed_out }
   ActionFeed.read_actions.answer_next(:canceled)
   expect load() fails LoadError { path: "actions.csv", problem: :canceled }
+}
+
+test "a feed that changes fails the load at once, even for a row that would be left out" {
+  DatedPriceFile.set_close("A", january(6), 100)
+  DatedActionFeed.add_dividend("A", date("2027-03-01"), 4)
+  DatedActionFeed.read_dated_actions.answer_next(:ok([]))
+  expect load_dated() fails LoadError { path: "actions.csv", problem: :unreadable(files_changed) }
+  expect DatedActionFeed.read_dated_actions.calls.size == 2
+  expect DatedPriceFile.read_dated_closes.calls.size == 1
+  expect describe(load_dated().day) == ["A: 90 to 110"]
 }
 
 data SlowFeed {}
