@@ -56,6 +56,27 @@ DatedCloseRow is csv.Csv
 data DatedActionRow { symbol: Symbol, ex_date: DateCell, action: FilledText }
 DatedActionRow is csv.Csv
 
+// Gives each type of row its parser, so that `CsvFolder` and its claims can treat all four alike.
+pub trait FileRow: Equal + Owned {
+  parse_file(text: Str) -> List<Self> fails BadLine uses nothing
+}
+
+Close is FileRow {
+  fn parse_file(text: Str) -> List<Close> { parse_closes(text) }
+}
+
+CorporateAction is FileRow {
+  fn parse_file(text: Str) -> List<CorporateAction> { parse_actions(text) }
+}
+
+DatedClose is FileRow {
+  fn parse_file(text: Str) -> List<DatedClose> { parse_dated_closes(text) }
+}
+
+DatedAction is FileRow {
+  fn parse_file(text: Str) -> List<DatedAction> { parse_dated_actions(text) }
+}
+
 const trimmed = csv.RecordOptions { trim_cells: true }
 
 pub fn parse_closes(text: Str) -> List<Close> fails BadLine {

@@ -7,25 +7,39 @@ import ./tallies { are_same_rows }
 // Reads the feed before the closes and again after them. If it's the same, then it goes with those
 // closes, whichever version they're of. Reading the closes twice would usually cost far more.
 fn load_together<CloseRow: Owned, ActionRow: Key + Copy + Owned>(
-  read_closes: fn() -> List<CloseRow> fails LoadError,
-  read_actions: fn() -> List<ActionRow> fails LoadError,
+  closes_path: Str,
   actions_path: Str,
+  read_closes: fn(Str) -> List<CloseRow> fails ReadProblem,
+  read_actions: fn(Str) -> List<ActionRow> fails ReadProblem,
 ) -> (List<CloseRow>, List<ActionRow>) fails LoadError {
-  actions = read_actions() catch feed_error {
+  actions = rows_at(actions_path, read_actions) catch feed_error {
     // If both sources fail, the price file is named, unless the feed had used up the time.
-    _ = read_closes() catch error {
+    _ = rows_at(closes_path, read_closes) catch error {
       if error.problem is not :canceled or feed_error.problem is :canceled { fail error }
     }
 
     fail feed_error
   }
 
-  closes = read_closes()
-  if not are_same_rows(actions, read_actions()) {
+  closes = rows_at(closes_path, read_closes)
+  if not are_same_rows(actions, rows_at(actions_path, read_actions)) {
     fail LoadError { path: actions_path, problem: :unreadable("the files changed during the load") }
   }
 
   (closes, actions)
+}
+
+fn rows_at<Row: Owned>(path: Str, read_rows: fn(Str) -> List<Row> fails ReadProblem) -> List<Row>
+    fails LoadError {
+  read_rows(path) catch problem { fail LoadError { path, problem } }
+}
+
+// Besides its provider's answers, a call can end as `timed_out`, `canceled` or `malformed`. Each
+// port has a type of its own for those, so only the case's name can be shared.
+table why_unanswered(case_name: Str) -> ReadProblem {
+  "timed_out" => :timed_out
+  "canceled"  => :canceled
+  else        => :unreadable("the call to its provider broke")
 }
 
 // Reads the last closes and the day's corporate actions, and sets each instrument's band.
@@ -65,48 +79,22 @@ pub fn load(rules: Rules, closes_path: Str, actions_path: Str) -> Day fails Load
       or (error.path == actions_path and error.problem is :unreadable(_) and gave_other_actions())
   }
 
-  (closes, actions) =
-    load_together(() => load_closes(closes_path), () => load_actions(actions_path), actions_path)
+  (closes, actions) = load_together(
+    closes_path,
+    actions_path,
+    path => match PriceFile.read_closes(path) {
+      :ok(rows) => rows
+      :failed(problem) => fail problem
+      other => fail why_unanswered(other.name)
+    },
+    path => match ActionFeed.read_actions(path) {
+      :ok(rows) => rows
+      :failed(problem) => fail problem
+      other => fail why_unanswered(other.name)
+    },
+  )
 
   Day.new(rules, closes, actions)
-}
-
-spec fn gave_no_closes(path: Str) -> Bool {
-  PriceFile.read_closes(path) called and not PriceFile.read_closes returned :ok(_)
-}
-
-spec fn gave_no_actions(path: Str) -> Bool {
-  any ActionFeed.read_actions(asked) returned answer { asked == path and answer is not :ok(_) }
-}
-
-spec fn gave_other_actions() -> Bool {
-  any ActionFeed.read_actions returned :ok(a) {
-    any ActionFeed.read_actions returned :ok(b) { not is_permutation(a, b) }
-  }
-}
-
-fn load_closes(path: Str) -> List<Close> {
-  problem: ReadProblem = match PriceFile.read_closes(path) {
-    :ok(closes) => return closes
-    :failed(reason) => reason
-    :timed_out => :timed_out
-    :canceled => :canceled
-    :malformed => :unreadable("the call to its provider broke")
-  }
-
-  fail LoadError { path, problem }
-}
-
-fn load_actions(path: Str) -> List<CorporateAction> {
-  problem: ReadProblem = match ActionFeed.read_actions(path) {
-    :ok(actions) => return actions
-    :failed(reason) => reason
-    :timed_out => :timed_out
-    :canceled => :canceled
-    :malformed => :unreadable("the call to its provider broke")
-  }
-
-  fail LoadError { path, problem }
 }
 
 // Reads closes and actions of many dates, and sets each instrument's band for the trading date.
@@ -151,12 +139,37 @@ pub fn load_dated(rules: Rules, window: Window, closes_path: Str, actions_path: 
   }
 
   (closes, actions) = load_together(
-    () => load_dated_closes(closes_path),
-    () => load_dated_actions(actions_path),
+    closes_path,
     actions_path,
+    path => match DatedPriceFile.read_dated_closes(path) {
+      :ok(rows) => rows
+      :failed(problem) => fail problem
+      other => fail why_unanswered(other.name)
+    },
+    path => match DatedActionFeed.read_dated_actions(path) {
+      :ok(rows) => rows
+      :failed(problem) => fail problem
+      other => fail why_unanswered(other.name)
+    },
   )
 
   DatedDay.new(rules, window, closes, actions)
+}
+
+// The claims are written in terms of these definitions.
+
+spec fn gave_no_closes(path: Str) -> Bool {
+  PriceFile.read_closes(path) called and not PriceFile.read_closes returned :ok(_)
+}
+
+spec fn gave_no_actions(path: Str) -> Bool {
+  any ActionFeed.read_actions(asked) returned answer { asked == path and answer is not :ok(_) }
+}
+
+spec fn gave_other_actions() -> Bool {
+  any ActionFeed.read_actions returned :ok(a) {
+    any ActionFeed.read_actions returned :ok(b) { not is_permutation(a, b) }
+  }
 }
 
 spec fn gave_no_dated_closes(path: Str) -> Bool {
@@ -174,28 +187,4 @@ spec fn gave_other_dated_actions() -> Bool {
   any DatedActionFeed.read_dated_actions returned :ok(a) {
     any DatedActionFeed.read_dated_actions returned :ok(b) { not is_permutation(a, b) }
   }
-}
-
-fn load_dated_closes(path: Str) -> List<DatedClose> {
-  problem: ReadProblem = match DatedPriceFile.read_dated_closes(path) {
-    :ok(closes) => return closes
-    :failed(reason) => reason
-    :timed_out => :timed_out
-    :canceled => :canceled
-    :malformed => :unreadable("the call to its provider broke")
-  }
-
-  fail LoadError { path, problem }
-}
-
-fn load_dated_actions(path: Str) -> List<DatedAction> {
-  problem: ReadProblem = match DatedActionFeed.read_dated_actions(path) {
-    :ok(actions) => return actions
-    :failed(reason) => reason
-    :timed_out => :timed_out
-    :canceled => :canceled
-    :malformed => :unreadable("the call to its provider broke")
-  }
-
-  fail LoadError { path, problem }
 }
