@@ -10,7 +10,7 @@ import ./prices { Percent }
 import ./references
 import ./refusals { Refusal }
 import ./ticks { TickGrid }
-import ./verdicts
+import ./dated_outcomes
 import ./windows { Window }
 
 pub data Change { symbol: Text, percent: Percent }
@@ -71,7 +71,7 @@ spec fn has_only_the_last(changed: Day, day: Day, symbol: Text, last: Percent?) 
 // These are all that a day holds for one instrument.
 spec fn is_alike(a: Day, b: Day, symbol: Text) -> Bool {
   a.outcomes.get(symbol) == b.outcomes.get(symbol)
-    and a.ruling(symbol) == b.ruling(symbol)
+    and a.exact_outcome(symbol) == b.exact_outcome(symbol)
     and a.ticks == b.ticks
 }
 
@@ -171,7 +171,7 @@ proof fn change_is_around_the_kept_reference(
   require after.is_changed_from(before, symbol, percent, failure)
 
   claim if loaded.outcomes.get(symbol) is some(:banded(was))
-      and loaded.ruling(symbol) is some(:banded(_, exact)) {
+      and loaded.exact_outcome(symbol) is some(:banded(_, exact)) {
     is_right_change(
       loaded.ticks,
       exact.numerator.value(),
@@ -198,7 +198,7 @@ proof fn kept_reference_is_adjusted(
   require identical(day, Day.new(rules, closes, feed))
   require day.outcomes.get(symbol) is some(:banded(_))
 
-  claim day.ruling(symbol) is some(:banded(_, exact))
+  claim day.exact_outcome(symbol) is some(:banded(_, exact))
     and exact.denominator == references.shares_after(actions)
     and own_closes.size > 0
     and every row in own_closes {
@@ -221,9 +221,9 @@ proof fn dated_kept_reference_is_adjusted(
   require dated.day.outcomes.get(symbol) is some(:banded(_))
 
   claim dated.day.ticks == rules.ticks
-  claim dated.day.ruling(symbol) is some(:banded(_, exact))
+  claim dated.day.exact_outcome(symbol) is some(:banded(_, exact))
     and dated.origins.get(symbol) is some(origin)
-    and verdicts.is_reference_of(exact, origin)
+    and dated_outcomes.is_reference_of(exact, origin)
 }
 
 // The instrument has the same refusal in both days, or else bands around the same reference.
@@ -231,8 +231,8 @@ spec fn has_same_footing(day: Day, loaded: Day, symbol: Text) -> Bool {
   day.ticks == loaded.ticks and match loaded.outcomes.get(symbol) {
     some(:banded(was)) => day.outcomes.get(symbol) is some(:banded(band))
       and band.reference == was.reference
-      and loaded.ruling(symbol) is some(:banded(_, exact))
-      and day.ruling(symbol) == :banded(band, exact)
+      and loaded.exact_outcome(symbol) is some(:banded(_, exact))
+      and day.exact_outcome(symbol) == :banded(band, exact)
     else => day.outcomes.get(symbol) == loaded.outcomes.get(symbol)
   }
 }

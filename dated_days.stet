@@ -3,13 +3,13 @@
 must not panic
 
 import ./bands { Band, Rules }
-import ./days { Day, Outcome, Ruling }
+import ./days { Day, Outcome, ExactOutcome }
 import ./due_actions { DatedAction }
 import ./last_closes { DatedClose }
 import ./prices { Percent }
 import ./refusals { Refusal }
 import ./strays { latest_stray }
-import ./verdicts { Origin, Verdict, judge }
+import ./dated_outcomes { Origin, DatedOutcome, dated_outcome }
 import ./windows { Window }
 
 // The outcomes are in a plain `Day`, so that an order check that takes one needs no change.
@@ -54,7 +54,7 @@ pub fn DatedDay.set_percent(edit self, symbol: Str, percent: Percent) fails Refu
   claim every other: Text {
     other == symbol
       or (@day.outcomes.get(other) == (old @day).outcomes.get(other)
-        and @day.ruling(other) == (old @day).ruling(other))
+        and @day.exact_outcome(other) == (old @day).exact_outcome(other))
   }
 
   claim @day.is_changed_from(
@@ -73,16 +73,16 @@ pub fn from_kept_rows(
   closes: [DatedClose],
   actions: [DatedAction],
 ) -> DatedDay {
-  // Each symbol is judged on all of its own rows, and on the stray actions that look like it.
+  // Each symbol is decided by all of its own rows, and by the stray actions that look like it.
   claim every symbol, found in result.day.outcomes {
     own_closes = closes.filter(row => row.symbol == symbol)
     own_actions = actions.filter(row => row.symbol == symbol)
     stray_date = latest_stray(symbol, closes, actions)
-    judge(rules, window.earliest_date, own_closes, own_actions, stray_date) returns _
+    dated_outcome(rules, window.earliest_date, own_closes, own_actions, stray_date) returns _
       and is_recorded(
-        judge(rules, window.earliest_date, own_closes, own_actions, stray_date),
+        dated_outcome(rules, window.earliest_date, own_closes, own_actions, stray_date),
         found,
-        result.day.ruling(symbol),
+        result.day.exact_outcome(symbol),
         result.origins.get(symbol),
       )
   }
@@ -114,7 +114,7 @@ pub fn from_kept_rows(
       strays.lookup_is_right(stray_dates, symbol, closes, actions)
     }
 
-    match judge(rules, window.earliest_date, own_closes, own_actions, stray_date) {
+    match dated_outcome(rules, window.earliest_date, own_closes, own_actions, stray_date) {
       :banded(band, exact, origin) => {
         day.add(symbol, :banded(band, exact))
         origins[symbol] = origin
@@ -134,7 +134,7 @@ pub fn from_kept_rows(
     invariant every row in actions { _rest.has(row.symbol) or day.outcomes.has(row.symbol) }
 
     if not closes_by_symbol.has(symbol) {
-      // This is what `judge` says of a symbol with no closes.
+      // This is what `dated_outcome` says of a symbol with no closes.
       prove closes.filter(row => row.symbol == symbol).size == 0
       prove not origins.has(symbol)
       day.add(symbol, :refused(:no_close))
@@ -157,14 +157,14 @@ pub spec fn kept_actions(window: Window, actions: [DatedAction]) -> [DatedAction
 }
 
 pub spec fn is_recorded(
-  verdict: Verdict,
+  decided: DatedOutcome,
   outcome: Outcome,
-  ruling: Ruling?,
+  exact_outcome: ExactOutcome?,
   origin: Origin?,
 ) -> Bool {
-  match verdict {
+  match decided {
     :banded(band, exact, source) =>
-      outcome == :banded(band) and ruling == :banded(band, exact) and origin == source
+      outcome == :banded(band) and exact_outcome == :banded(band, exact) and origin == source
     :refused(refusal) => outcome == :refused(refusal) and origin is none
   }
 }

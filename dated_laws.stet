@@ -7,7 +7,7 @@ import ./due_actions { AppliedAction, DatedAction, due_after, known_after }
 import ./last_closes { DatedClose, LastClose, last_close }
 import ./spellings
 import ./strays { latest_stray }
-import ./verdicts { Origin, judge }
+import ./dated_outcomes { Origin, dated_outcome }
 import ./windows { Window }
 
 // What the band that an order is checked against came from, in terms of the whole files.
@@ -21,7 +21,7 @@ pub proof fn band_is_adjusted_from_its_close(
   claim if DatedDay.new(rules, window, closes, feed) returns dated
       and dated.band(symbol) returns band {
     dated.origins.get(symbol) is some(origin)
-      and verdicts.is_band_of(rules, band, origin)
+      and dated_outcomes.is_band_of(rules, band, origin)
       and due_actions.is_in_turn(origin.actions)
       and is_the_right_close(origin.close, window, closes, symbol)
       and has_just_the_due_actions(origin, window, feed, symbol)
@@ -37,8 +37,8 @@ pub proof fn band_is_adjusted_from_its_close(
     prove dated.day.outcomes.get(symbol) == :banded(band)
     prove dated.origins.has(symbol)
     origin = dated.origins[symbol]
-    prove judge(rules, window.earliest_date, own_closes, own_rows, stray_date) returns _
-    prove judge(rules, window.earliest_date, own_closes, own_rows, stray_date)
+    prove dated_outcome(rules, window.earliest_date, own_closes, own_rows, stray_date) returns _
+    prove dated_outcome(rules, window.earliest_date, own_closes, own_rows, stray_date)
         is :banded(same, _, source)
       and same == band
       and source == origin
@@ -258,7 +258,7 @@ proof fn kept_order_is_ignored(
   prove a.day.outcomes.has(symbol) == b.day.outcomes.has(symbol)
 
   strays_ignore_order(symbol, closes, feed, other_closes, other_feed)
-  verdict_ignores_order(
+  outcome_ignores_order(
     rules,
     window.earliest_date,
     closes.filter(row => row.symbol == symbol),
@@ -281,7 +281,7 @@ proof fn strays_ignore_order(
   claim latest_stray(symbol, closes, feed) == latest_stray(symbol, other_closes, other_feed)
 }
 
-proof fn verdict_ignores_order(
+proof fn outcome_ignores_order(
   rules: Rules,
   earliest_date: Date,
   closes: [DatedClose],
@@ -292,8 +292,8 @@ proof fn verdict_ignores_order(
 ) {
   require is_permutation(closes, other_closes), is_permutation(rows, other_rows)
 
-  claim judge(rules, earliest_date, closes, rows, stray_date)
-    == judge(rules, earliest_date, other_closes, other_rows, stray_date)
+  claim dated_outcome(rules, earliest_date, closes, rows, stray_date)
+    == dated_outcome(rules, earliest_date, other_closes, other_rows, stray_date)
 
   close_ignores_order(earliest_date, closes, other_closes)
   if last_close(closes, earliest_date) returns close {

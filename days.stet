@@ -14,13 +14,14 @@ pub data Close { symbol: Text, price: Price? }
 
 pub data CorporateAction { symbol: Text, action: Action }
 
+// What a user sees of one instrument.
 pub type Outcome = banded(Band) | refused(Refusal)
 
 // An outcome, with the exact reference that its band is around. A Band only has it rounded, and a
 // private field there would change which bands are equal.
-pub type Ruling = banded(Band, Reference) | refused(Refusal)
+pub type ExactOutcome = banded(Band, Reference) | refused(Refusal)
 
-pub table Ruling.outcome(self) -> Outcome {
+pub table ExactOutcome.outcome(self) -> Outcome {
   :banded(band, _)  => :banded(band)
   :refused(refusal) => :refused(refusal)
 }
@@ -38,7 +39,7 @@ pub type Day {
   }
 
 // What the day holds for `symbol`, or none if it isn't among the outcomes.
-internal spec fn Day.ruling(self, symbol: Str) -> Ruling? {
+internal spec fn Day.exact_outcome(self, symbol: Str) -> ExactOutcome? {
   opaque
 
   match try @outcomes.get(symbol) {
@@ -53,14 +54,15 @@ Day is Equal {
 }
 
 pub fn Day.new(rules: Rules, closes: [Close], actions: [CorporateAction]) -> Day {
-  // Each symbol is judged on all of its own rows, and on whether it looks like a stray action's.
+  // A symbol is decided by all of its own rows, and by whether it looks like a stray action's.
   claim every symbol, found in result.outcomes {
     own_closes = closes.filter(row => row.symbol == symbol)
     own_actions = actions.filter(row => row.symbol == symbol)
     is_like_stray = looks_like_a_stray(symbol, closes, actions)
-    judge(rules, own_closes, own_actions, is_like_stray) returns _
-      and found == judge(rules, own_closes, own_actions, is_like_stray).outcome()
-      and result.ruling(symbol) == judge(rules, own_closes, own_actions, is_like_stray)
+    undated_outcome(rules, own_closes, own_actions, is_like_stray) returns _
+      and found == undated_outcome(rules, own_closes, own_actions, is_like_stray).outcome()
+      and result.exact_outcome(symbol)
+        == undated_outcome(rules, own_closes, own_actions, is_like_stray)
   }
 
   claim result.ticks == rules.ticks
@@ -97,7 +99,10 @@ pub fn Day.new(rules: Rules, closes: [Close], actions: [CorporateAction]) -> Day
     is_like_stray = not strays.is_empty() and strays.has(spellings.key(symbol))
     prove is_like_stray == looks_like_a_stray(symbol, closes, actions)
 
-    day.add(symbol, judge(rules, own_closes, actions_by_symbol.get(symbol) else [], is_like_stray))
+    day.add(
+      symbol,
+      undated_outcome(rules, own_closes, actions_by_symbol.get(symbol) else [], is_like_stray),
+    )
   }
 
   // An action with no close may be a misspelled symbol, so it's reported.
@@ -111,7 +116,7 @@ pub fn Day.new(rules: Rules, closes: [Close], actions: [CorporateAction]) -> Day
     invariant every row in actions { _rest.has(row.symbol) or day.outcomes.has(row.symbol) }
 
     if not closes_by_symbol.has(symbol) {
-      // This is what `judge` says of a symbol with no closes.
+      // This is what `undated_outcome` says of a symbol with no closes.
       prove closes.filter(row => row.symbol == symbol).size == 0
       day.add(symbol, :refused(:no_close))
     }
@@ -125,19 +130,19 @@ internal fn Day.empty(ticks: TickGrid) -> Day {
   Day { outcomes: Map(), exact_references: [], ticks }
 }
 
-internal fn Day.add(edit self, symbol: Str, ruling: Ruling) {
+internal fn Day.add(edit self, symbol: Str, decided: ExactOutcome) {
   proved require not @outcomes.has(symbol)
 
-  claim @outcomes.get(symbol) == ruling.outcome() and @ruling(symbol) == ruling
+  claim @outcomes.get(symbol) == decided.outcome() and @exact_outcome(symbol) == decided
   claim @ticks == old @ticks
   claim every other: Text {
     other == symbol
       or (@outcomes.get(other) == (old @outcomes).get(other)
-        and @ruling(other) == (old self).ruling(other))
+        and @exact_outcome(other) == (old self).exact_outcome(other))
   }
 
-  @outcomes[symbol] = ruling.outcome()
-  @exact_references.push(if ruling is :banded(_, exact) { exact } else { none })
+  @outcomes[symbol] = decided.outcome()
+  @exact_references.push(if decided is :banded(_, exact) { exact } else { none })
 }
 
 // The spelling key of each action's symbol that isn't in the closes.
@@ -191,7 +196,7 @@ pub fn Day.set_percent(edit self, symbol: Str, percent: Percent) fails Refusal {
   claim every other: Text {
     other == symbol
       or (@outcomes.get(other) == (old @outcomes).get(other)
-        and @ruling(other) == (old self).ruling(other))
+        and @exact_outcome(other) == (old self).exact_outcome(other))
   }
 
   claim @is_changed_from(
@@ -218,7 +223,7 @@ internal spec fn Day.is_changed_from(
   match before.outcomes.get(symbol) {
     none => failure == :no_close
     some(:refused(refusal)) => failure == refusal
-    some(:banded(was)) => before.ruling(symbol) is some(:banded(same, exact))
+    some(:banded(was)) => before.exact_outcome(symbol) is some(:banded(same, exact))
       and same == was
       and if failure is some(refusal) {
         bands.round_inward(before.ticks, exact, was.reference, percent) fails other
@@ -226,22 +231,23 @@ internal spec fn Day.is_changed_from(
       } else {
         bands.round_inward(before.ticks, exact, was.reference, percent) returns band
           and @outcomes.get(symbol) == :banded(band)
-          and @ruling(symbol) == :banded(band, exact)
+          and @exact_outcome(symbol) == :banded(band, exact)
       }
   }
 }
 
 // Decides one instrument's outcome from its rows, and whether a stray action may be meant for it.
-pub fn judge(
+pub fn undated_outcome(
   rules: Rules,
   closes: [Close],
   rows: [CorporateAction],
   is_like_stray: Bool,
-) -> Ruling {
+) -> ExactOutcome {
   // A band only comes from a close that's beyond doubt, and takes in every action.
   claim if result is :banded(_, _) {
     closes.size > 0 and every row in closes {
-      row.price is some(close) and result == ruling_for(rules, close, rows.map(each => each.action))
+      row.price is some(close)
+        and result == outcome_from_close(rules, close, rows.map(each => each.action))
     }
   }
 
@@ -264,7 +270,7 @@ pub fn judge(
   // Otherwise it gets what `rules.band` gives, however many rows it has.
   claim if has_close and not (is_like_stray or has_repeat) {
     closes[0].price is some(close)
-      and result == ruling_for(rules, close, rows.map(row => row.action))
+      and result == outcome_from_close(rules, close, rows.map(row => row.action))
   }
 
   first = closes.first() else return :refused(:no_close)
@@ -275,10 +281,10 @@ pub fn judge(
   // If the feed sent a row again, applying it twice would put the band in the wrong place.
   actions = rows.map(row => row.action)
   if references.has_repeat(actions) { return :refused(:repeated_action) }
-  ruling_for(rules, close, actions)
+  outcome_from_close(rules, close, actions)
 }
 
-pub fn ruling_for(rules: Rules, close: Price, actions: [Action]) -> Ruling {
+pub fn outcome_from_close(rules: Rules, close: Price, actions: [Action]) -> ExactOutcome {
   claim match result {
     :banded(band, _) => rules.band(close, actions) returns same and same == band
     :refused(refusal) => rules.band(close, actions) fails other and other == refusal

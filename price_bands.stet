@@ -20,7 +20,7 @@ import ./references
 import ./refusals
 import ./ticks
 import ./tiers
-import ./verdicts
+import ./dated_outcomes
 import ./windows
 
 pub type Price = prices.Price
@@ -53,7 +53,7 @@ pub type DatedClose = last_closes.DatedClose
 pub type LastClose = last_closes.LastClose
 pub type DatedAction = due_actions.DatedAction
 pub type AppliedAction = due_actions.AppliedAction
-pub type Origin = verdicts.Origin
+pub type Origin = dated_outcomes.Origin
 pub type DatedDay = dated_days.DatedDay
 
 // Why a source couldn't be read in full. `invalid` holds a line number, and what's wrong there.

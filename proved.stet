@@ -3,7 +3,9 @@
 import ./bands { Band, Rules }
 import ./change_laws  // Importing the other laws here ships them with the package.
 import ./dated_laws
-import ./days { Close, CorporateAction, Day, judge, looks_like_a_stray, ruling_for }
+import ./days {
+  Close, CorporateAction, Day, undated_outcome, looks_like_a_stray, outcome_from_close,
+}
 import ./prices { Price }
 import ./references { Action }
 import ./tiers { Tier }
@@ -12,7 +14,7 @@ import ./tiers { Tier }
 pub proof fn order_is_ignored(rules: Rules, close: Price, a: [Action], b: [Action]) {
   require is_permutation(a, b)
 
-  claim ruling_for(rules, close, a) == ruling_for(rules, close, b)
+  claim outcome_from_close(rules, close, a) == outcome_from_close(rules, close, b)
 
   references.totals_ignore_order(a, b)
 }
@@ -33,8 +35,8 @@ pub proof fn feed_order_is_ignored(
   spec is_like_stray = looks_like_a_stray(symbol, closes, a)
 
   // The condition only rules out a call that runs out of memory.
-  claim if judge(rules, own_closes, own_a, is_like_stray) returns _
-      and judge(rules, own_closes, own_b, is_like_stray) returns _ {
+  claim if undated_outcome(rules, own_closes, own_a, is_like_stray) returns _
+      and undated_outcome(rules, own_closes, own_b, is_like_stray) returns _ {
     Day.new(rules, closes, a).outcomes.get(symbol) == Day.new(rules, closes, b).outcomes.get(symbol)
   }
 
@@ -51,7 +53,8 @@ proof fn row_order_is_ignored(
 ) {
   require is_permutation(a, b)
 
-  claim judge(rules, closes, a, is_like_stray) == judge(rules, closes, b, is_like_stray)
+  claim undated_outcome(rules, closes, a, is_like_stray)
+    == undated_outcome(rules, closes, b, is_like_stray)
 
   first = closes.first() else return
   close = first.price else return
@@ -74,8 +77,8 @@ pub proof fn close_order_is_ignored(
   spec is_like_stray = looks_like_a_stray(symbol, a, feed)
 
   // The condition only rules out a call that runs out of memory.
-  claim if judge(rules, own_a, own_rows, is_like_stray) returns _
-      and judge(rules, own_b, own_rows, is_like_stray) returns _ {
+  claim if undated_outcome(rules, own_a, own_rows, is_like_stray) returns _
+      and undated_outcome(rules, own_b, own_rows, is_like_stray) returns _ {
     Day.new(rules, a, feed).outcomes.get(symbol) == Day.new(rules, b, feed).outcomes.get(symbol)
   }
 
@@ -94,7 +97,8 @@ proof fn own_close_order_is_ignored(
 ) {
   require is_permutation(a, b)
 
-  claim judge(rules, a, rows, is_like_stray) == judge(rules, b, rows, is_like_stray)
+  claim undated_outcome(rules, a, rows, is_like_stray)
+    == undated_outcome(rules, b, rows, is_like_stray)
 }
 
 // The calls that an order check makes, from the day's rows to its answer. Returns none if the
@@ -112,11 +116,11 @@ pub fn goes_ahead(
   spec is_like_stray = looks_like_a_stray(symbol, closes, feed)
 
   // This only rules out a call that runs out of memory.
-  spec fits = judge(rules, own_closes, own_rows, is_like_stray) returns _
+  spec fits = undated_outcome(rules, own_closes, own_rows, is_like_stray) returns _
 
-  // A symbol has a band unless `judge` refuses it, and `judge` claims when that is.
+  // A symbol has a band unless `undated_outcome` refuses it, and that claims when it does.
   claim if fits {
-    (result is none) == (judge(rules, own_closes, own_rows, is_like_stray) is :refused(_))
+    (result is none) == (undated_outcome(rules, own_closes, own_rows, is_like_stray) is :refused(_))
   }
 
   // An order never goes ahead if it's far from any close that its symbol is listed with.

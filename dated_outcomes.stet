@@ -1,4 +1,4 @@
-// Decides one instrument's band from its dated rows.
+// Decides one instrument's outcome from its dated rows.
 
 must not panic
 
@@ -12,17 +12,18 @@ import ./refusals { Refusal }
 // What a band came from. `actions` are in the order that they were applied, which is oldest first.
 pub data Origin { close: LastClose, actions: List<AppliedAction> }
 
-pub type Verdict = banded(Band, Reference, Origin) | refused(Refusal)
+// An `ExactOutcome`, with the origin that a dated day keeps for each band.
+pub type DatedOutcome = banded(Band, Reference, Origin) | refused(Refusal)
 
 // `closes` and `rows` are the instrument's own, without those that the day leaves out. `stray_date`
 // is the latest ex-date of a stray action that looks like it.
-pub fn judge(
+pub fn dated_outcome(
   rules: Rules,
   earliest_date: Date,
   closes: [DatedClose],
   rows: [DatedAction],
   stray_date: Date?,
-) -> Verdict {
+) -> DatedOutcome {
   // A band comes from a recent close that's beyond doubt, and takes in just the actions after it.
   claim if result is :banded(band, exact, origin) {
     last_closes.is_last_close(origin.close, closes)
@@ -45,17 +46,17 @@ pub fn judge(
       result == :refused(refusal)
     } else {
       due_after(rows, close.date) returns actions
-        and result == verdict_for(rules, Origin { close, actions })
+        and result == outcome_from_origin(rules, Origin { close, actions })
     }
   }
 
   close = last_close(closes, earliest_date) catch refusal { return :refused(refusal) }
   if stray_date is some(ex_date) and ex_date > close.date { return :refused(:unmatched_action) }
   actions = due_after(rows, close.date) catch refusal { return :refused(refusal) }
-  verdict_for(rules, Origin { close, actions })
+  outcome_from_origin(rules, Origin { close, actions })
 }
 
-fn verdict_for(rules: Rules, origin: Origin) -> Verdict {
+fn outcome_from_origin(rules: Rules, origin: Origin) -> DatedOutcome {
   spec actions = origin.actions.map(applied => applied.action)
 
   claim match result {
