@@ -6,6 +6,7 @@ import ./bands { Band, Rules }
 import ./prices { Percent, Price }
 import ./references { Action, Reference }
 import ./refusals { Refusal }
+import ./repeats
 import ./spellings
 import ./ticks { TickGrid }
 
@@ -13,6 +14,10 @@ import ./ticks { TickGrid }
 pub data Close { symbol: Text, price: Price? }
 
 pub data CorporateAction { symbol: Text, action: Action }
+
+// When every action of an undated feed takes effect. It stands where a dated day has an ex-date, so
+// that both kinds of day can look for repeats and strays in one way.
+data Today {}
 
 // What a user sees of one instrument.
 pub type Outcome = banded(Band) | refused(Refusal)
@@ -258,17 +263,17 @@ pub fn undated_outcome(
   }
 
   spec has_close = not (is_unpriced or is_disputed)
-  spec has_repeat = any i, row in rows {
-    any j in 0..i { references.is_same_action(rows[j].action, row.action) }
+  spec is_repeated = any i, row in rows {
+    any j in 0..i { repeats.is_same_action(rows[j].action, row.action) }
   }
 
   claim (result is :refused(:no_close)) == is_unpriced
   claim (result is :refused(:conflicting_closes)) == is_disputed
   claim (result is :refused(:unmatched_action)) == (is_like_stray and has_close)
-  claim (result is :refused(:repeated_action)) == (has_repeat and has_close and not is_like_stray)
+  claim (result is :refused(:repeated_action)) == (is_repeated and has_close and not is_like_stray)
 
   // Otherwise it gets what `rules.band` gives, however many rows it has.
-  claim if has_close and not (is_like_stray or has_repeat) {
+  claim if has_close and not (is_like_stray or is_repeated) {
     closes[0].price is some(close)
       and result == outcome_from_close(rules, close, rows.map(row => row.action))
   }
@@ -279,9 +284,8 @@ pub fn undated_outcome(
   if is_like_stray { return :refused(:unmatched_action) }
 
   // If the feed sent a row again, applying it twice would put the band in the wrong place.
-  actions = rows.map(row => row.action)
-  if references.has_repeat(actions) { return :refused(:repeated_action) }
-  outcome_from_close(rules, close, actions)
+  if repeats.has_repeat(rows, row => (Today {}, row.action)) { return :refused(:repeated_action) }
+  outcome_from_close(rules, close, rows.map(row => row.action))
 }
 
 pub fn outcome_from_close(rules: Rules, close: Price, actions: [Action]) -> ExactOutcome {

@@ -5,6 +5,7 @@ must not panic
 import time { Date }
 import ./references { Action }
 import ./refusals { Refusal }
+import ./repeats
 
 // `action` is none if it can't be adjusted for, as with a spinoff or an unfinished announcement.
 pub data DatedAction { symbol: Text, ex_date: Date, action: Action? }
@@ -30,7 +31,7 @@ pub fn due_after(rows: [DatedAction], close_date: Date) -> List<AppliedAction> f
     .filter(row => row.ex_date > close_date)
     .filter_map(row => AppliedAction { ex_date: row.ex_date, action: try row.action })
 
-  if has_repeat(due) { fail :repeated_action }
+  if repeats.has_repeat(due, each => (each.ex_date, each.action)) { fail :repeated_action }
   due.sorted_by(turn)
 }
 
@@ -41,19 +42,6 @@ fn turn(applied: AppliedAction) -> (Date, Int, Int, Int) {
     :dividend(amount) => (applied.ex_date, 0, amount.units, 0)
     :split(split) => (applied.ex_date, 1, split.new_shares, split.old_shares)
   }
-}
-
-fn has_repeat(due: [AppliedAction]) -> Bool {
-  claim result == is_any_repeated(due)
-
-  reduced = due.map(each => (each.ex_date, references.in_lowest_terms(each.action)))
-  prove every i, a in due {
-    every j, b in due { (reduced[i] == reduced[j]) == is_repeat(a, b) }
-  } by {
-    references.lowest_terms_are_unique(a.action, b.action)
-  }
-
-  Set.of(reduced).size < reduced.size
 }
 
 // The claims are written in terms of these definitions.
@@ -78,13 +66,12 @@ pub spec fn is_in_turn(actions: [AppliedAction]) -> Bool {
 }
 
 pub spec fn is_any_repeated(actions: [AppliedAction]) -> Bool {
-  any i, action in actions {
-    any j in 0..i { is_repeat(actions[j], action) }
+  any i, applied in actions {
+    any j in 0..i {
+      actions[j].ex_date == applied.ex_date
+        and repeats.is_same_action(actions[j].action, applied.action)
+    }
   }
-}
-
-spec fn is_repeat(a: AppliedAction, b: AppliedAction) -> Bool {
-  a.ex_date == b.ex_date and references.is_same_action(a.action, b.action)
 }
 
 // However the feed is ordered, an instrument gets the same list or the same refusal.

@@ -2,7 +2,6 @@
 
 import u128 { U128 }
 import ./prices { Price, Shares }
-import ./ratios
 import ./refusals { Refusal }
 
 // Holders get `new_shares` in place of every `old_shares`. A 5% stock dividend is 21 for 20.
@@ -112,28 +111,6 @@ fn multiply(factors: [Shares]) -> Shares? {
   total
 }
 
-// Whether any action is there twice. 4 for 2 is the same split as 2 for 1.
-pub fn has_repeat(actions: [Action]) -> Bool {
-  claim result == any i, action in actions {
-    any j in 0..i { is_same_action(actions[j], action) }
-  }
-
-  reduced = actions.map(in_lowest_terms)
-  prove every i, a in actions {
-    every j, b in actions { (reduced[i] == reduced[j]) == is_same_action(a, b) }
-  } by {
-    lowest_terms_are_unique(a, b)
-  }
-
-  Set.of(reduced).size < reduced.size
-}
-
-pub fn in_lowest_terms(action: Action) -> Action {
-  :split(split) = action else return action
-  common = split.new_shares.gcd(split.old_shares)
-  :split(Split { new_shares: split.new_shares / common, old_shares: split.old_shares / common })
-}
-
 table Action.cash(self) -> Price {
   :dividend(amount) => amount
   :split(_)         => 0
@@ -182,15 +159,6 @@ pub spec fn stops_at(close: Price, actions: [Action], count: Int, refusal: Refus
     }
 }
 
-// Whether a holder gets the same from both, however they're written.
-pub spec fn is_same_action(a: Action, b: Action) -> Bool {
-  match (a, b) {
-    (:split(x), :split(y)) => x.new_shares * y.old_shares == y.new_shares * x.old_shares
-    (:dividend(x), :dividend(y)) => x == y
-    else => false
-  }
-}
-
 spec fn old_side(action: Action) -> Int {
   if action is :split(split) { split.old_shares } else { 1 }
 }
@@ -235,14 +203,4 @@ proof fn factor_out(factors: [Int], at: Int) {
   claim product(factors) == product(factors.without(at)) * factors[at]
 
   if at < factors.size - 1 { factor_out(factors[..factors.size - 1], at) }
-}
-
-pub proof fn lowest_terms_are_unique(a: Action, b: Action) {
-  claim (in_lowest_terms(a) == in_lowest_terms(b)) == is_same_action(a, b)
-
-  :split(x) = a else return
-  :split(y) = b else return
-  if is_same_action(a, b) {
-    ratios.equal_ratios_reduce_alike(x.new_shares, x.old_shares, y.new_shares, y.old_shares)
-  }
 }
