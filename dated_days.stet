@@ -97,8 +97,8 @@ pub fn from_kept_rows(
 
   closes_by_symbol = closes.group_by(row => row.symbol)
   actions_by_symbol = actions.group_by(row => row.symbol)
-  stray_dates = strays.latest_dates(closes_by_symbol, actions)
-  prove strays.is_index(stray_dates, closes, actions)
+  stray_index = strays.index(closes_by_symbol, actions)
+  prove strays.is_index(stray_index, closes, actions)
 
   var day = Day.empty(rules.ticks), origins = Map<Text, Origin>()
   for symbol, own_closes in closes_by_symbol {
@@ -106,12 +106,12 @@ pub fn from_kept_rows(
     invariant every done, _ in day.outcomes { closes_by_symbol.has(done) and not _rest.has(done) }
     invariant every row in closes { _rest.has(row.symbol) or day.outcomes.has(row.symbol) }
 
-    stray_date = strays.latest_like(stray_dates, symbol)
+    stray_date = strays.latest_like(stray_index, symbol)
     own_actions = actions_by_symbol.get(symbol) else []
     prove own_closes == closes.filter(row => row.symbol == symbol)
     prove own_actions == actions.filter(row => row.symbol == symbol)
     prove stray_date == latest_stray(symbol, closes, actions) by {
-      strays.lookup_is_right(stray_dates, symbol, closes, actions)
+      strays.lookup_is_right(stray_index, symbol, closes, actions)
     }
 
     match dated_outcome(rules, window.earliest_date, own_closes, own_actions, stray_date) {

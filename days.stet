@@ -7,7 +7,7 @@ import ./prices { Percent, Price }
 import ./references { Action, Reference }
 import ./refusals { Refusal }
 import ./repeats
-import ./spellings
+import ./strays { looks_like_a_stray }
 import ./ticks { TickGrid }
 
 // `price` is none for an instrument that's listed without a close.
@@ -17,7 +17,8 @@ pub data CorporateAction { symbol: Text, action: Action }
 
 // When every action of an undated feed takes effect. It stands where a dated day has an ex-date, so
 // that both kinds of day can look for repeats and strays in one way.
-data Today {}
+pub data Today {}
+Today is Ordered
 
 // What a user sees of one instrument.
 pub type Outcome = banded(Band) | refused(Refusal)
@@ -90,7 +91,9 @@ pub fn Day.new(rules: Rules, closes: [Close], actions: [CorporateAction]) -> Day
 
   closes_by_symbol = closes.group_by(row => row.symbol)
   actions_by_symbol = actions.group_by(row => row.symbol)
-  strays = stray_keys(closes_by_symbol, actions)
+  stray_index = strays.index(closes_by_symbol, actions)
+  prove strays.is_index(stray_index, closes, actions)
+
   var day = Day.empty(rules.ticks)
   for symbol, own_closes in closes_by_symbol {
     invariant every done, _ in day.outcomes { closes_by_symbol.has(done) and not _rest.has(done) }
@@ -100,8 +103,7 @@ pub fn Day.new(rules: Rules, closes: [Close], actions: [CorporateAction]) -> Day
     prove own_closes == closes.filter(row => row.symbol == symbol)
     prove (actions_by_symbol.get(symbol) else []) == actions.filter(row => row.symbol == symbol)
 
-    // A day without strays doesn't pay for a key for each symbol.
-    is_like_stray = not strays.is_empty() and strays.has(spellings.key(symbol))
+    is_like_stray = strays.latest_like(stray_index, symbol) is not none
     prove is_like_stray == looks_like_a_stray(symbol, closes, actions)
 
     day.add(
@@ -148,33 +150,6 @@ internal fn Day.add(edit self, symbol: Str, decided: ExactOutcome) {
 
   @outcomes[symbol] = decided.outcome()
   @exact_references.push(if decided is :banded(_, exact) { exact } else { none })
-}
-
-// The spelling key of each action's symbol that isn't in the closes.
-fn stray_keys(
-  closes_by_symbol: Map<Text, List<Close>>,
-  actions: [CorporateAction],
-) -> Set<List<u8>> {
-  claim every key: List<u8> {
-    result.has(key) == any row in actions {
-      not closes_by_symbol.has(row.symbol) and spellings.essence(row.symbol) == key
-    }
-  }
-
-  var keys = Set<List<u8>>()
-  for row in actions {
-    if not closes_by_symbol.has(row.symbol) { keys.add(spellings.key(row.symbol)) }
-  }
-
-  keys
-}
-
-// An action is stray if its exact symbol is on no row of the closes, not even a blank one.
-pub spec fn looks_like_a_stray(symbol: Str, closes: [Close], actions: [CorporateAction]) -> Bool {
-  any stray in actions {
-    spellings.look_alike(stray.symbol, symbol)
-      and every row in closes { row.symbol != stray.symbol }
-  }
 }
 
 // Fails with `no_close` for a symbol that wasn't listed at all.

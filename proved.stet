@@ -3,11 +3,10 @@
 import ./bands { Band, Rules }
 import ./change_laws  // Importing the other laws here ships them with the package.
 import ./dated_laws
-import ./days {
-  Close, CorporateAction, Day, undated_outcome, looks_like_a_stray, outcome_from_close,
-}
+import ./days { Close, CorporateAction, Day, undated_outcome, outcome_from_close }
 import ./prices { Price }
 import ./references { Action }
+import ./strays { looks_like_a_stray }
 import ./tiers { Tier }
 
 // However the actions are listed, an instrument gets the same band or the same refusal.
