@@ -3,6 +3,7 @@
 must not panic
 
 import ./bands { Band, Rules }
+import ./by_symbol
 import ./days { Day, Outcome, ExactOutcome }
 import ./due_actions { DatedAction }
 import ./last_closes { DatedClose }
@@ -73,18 +74,11 @@ pub fn from_kept_rows(
   closes: [DatedClose],
   actions: [DatedAction],
 ) -> DatedDay {
+  spec inputs = Inputs { rules, window, closes, actions }
+
   // Each symbol is decided by all of its own rows, and by the stray actions that look like it.
   claim every symbol, found in result.day.outcomes {
-    own_closes = closes.filter(row => row.symbol == symbol)
-    own_actions = actions.filter(row => row.symbol == symbol)
-    stray_date = latest_stray(symbol, closes, actions)
-    dated_outcome(rules, window.earliest_date, own_closes, own_actions, stray_date) returns _
-      and is_recorded(
-        dated_outcome(rules, window.earliest_date, own_closes, own_actions, stray_date),
-        found,
-        result.day.exact_outcome(symbol),
-        result.origins.get(symbol),
-      )
+    inputs.decides(symbol, found, result.day.exact_outcome(symbol), result.origins.get(symbol))
   }
 
   claim result.day.ticks == rules.ticks
@@ -95,23 +89,23 @@ pub fn from_kept_rows(
     closes.any(row => row.symbol == symbol) or actions.any(row => row.symbol == symbol)
   }
 
-  closes_by_symbol = closes.group_by(row => row.symbol)
-  actions_by_symbol = actions.group_by(row => row.symbol)
-  stray_index = strays.index(closes_by_symbol, actions)
-  prove strays.is_index(stray_index, closes, actions)
-
+  grouped = by_symbol.group(closes, actions)
   var day = Day.empty(rules.ticks), origins = Map<Text, Origin>()
-  for symbol, own_closes in closes_by_symbol {
+  for symbol, own_closes in grouped.closes {
+    invariant every done, found in day.outcomes {
+      inputs.decides(done, found, day.exact_outcome(done), origins.get(done))
+    }
+
     invariant every done, _ in origins { day.outcomes.has(done) }
-    invariant every done, _ in day.outcomes { closes_by_symbol.has(done) and not _rest.has(done) }
+    invariant every done, _ in day.outcomes { grouped.closes.has(done) and not _rest.has(done) }
     invariant every row in closes { _rest.has(row.symbol) or day.outcomes.has(row.symbol) }
 
-    stray_date = strays.latest_like(stray_index, symbol)
-    own_actions = actions_by_symbol.get(symbol) else []
+    stray_date = strays.latest_like(grouped.strays, symbol)
+    own_actions = grouped.actions_of(symbol)
     prove own_closes == closes.filter(row => row.symbol == symbol)
     prove own_actions == actions.filter(row => row.symbol == symbol)
     prove stray_date == latest_stray(symbol, closes, actions) by {
-      strays.lookup_is_right(stray_index, symbol, closes, actions)
+      strays.lookup_is_right(grouped.strays, symbol, closes, actions)
     }
 
     match dated_outcome(rules, window.earliest_date, own_closes, own_actions, stray_date) {
@@ -123,22 +117,11 @@ pub fn from_kept_rows(
     }
   }
 
-  // An action with no close may be a misspelled symbol, so it's reported.
-  for symbol, _ in actions_by_symbol {
-    invariant every row in closes { day.outcomes.has(row.symbol) }
-    invariant every done, _ in day.outcomes {
-      closes_by_symbol.has(done) or (actions_by_symbol.has(done) and not _rest.has(done))
-    }
-
-    invariant every done, _ in origins { closes_by_symbol.has(done) }
-    invariant every row in actions { _rest.has(row.symbol) or day.outcomes.has(row.symbol) }
-
-    if not closes_by_symbol.has(symbol) {
-      // This is what `dated_outcome` says of a symbol with no closes.
-      prove closes.filter(row => row.symbol == symbol).size == 0
-      prove not origins.has(symbol)
-      day.add(symbol, :refused(:no_close))
-    }
+  day.add_strays(grouped)
+  prove every symbol, found in day.outcomes {
+    inputs.decides(symbol, found, day.exact_outcome(symbol), origins.get(symbol))
+  } by {
+    if not grouped.closes.has(symbol) { unlisted_has_no_close(inputs, symbol) }
   }
 
   DatedDay { day, origins }
@@ -156,15 +139,38 @@ pub spec fn kept_actions(window: Window, actions: [DatedAction]) -> [DatedAction
   )
 }
 
-pub spec fn is_recorded(
-  decided: DatedOutcome,
+// All that a day is made from.
+pub spec data Inputs {
+  rules: Rules,
+  window: Window,
+  closes: List<DatedClose>,
+  actions: List<DatedAction>,
+}
+
+// What a day holds for `symbol` is what `dated_outcome` makes of all of that symbol's rows.
+pub spec fn Inputs.decides(
+  self,
+  symbol: Str,
   outcome: Outcome,
   exact_outcome: ExactOutcome?,
   origin: Origin?,
 ) -> Bool {
-  match decided {
-    :banded(band, exact, source) =>
-      outcome == :banded(band) and exact_outcome == :banded(band, exact) and origin == source
-    :refused(refusal) => outcome == :refused(refusal) and origin is none
-  }
+  opaque
+
+  own_closes = @closes.filter(row => row.symbol == symbol)
+  own_actions = @actions.filter(row => row.symbol == symbol)
+  stray_date = latest_stray(symbol, @closes, @actions)
+  dated_outcome(@rules, @window.earliest_date, own_closes, own_actions, stray_date) returns _
+    and match dated_outcome(@rules, @window.earliest_date, own_closes, own_actions, stray_date) {
+      :banded(band, exact, source) =>
+        outcome == :banded(band) and exact_outcome == :banded(band, exact) and origin == source
+      :refused(refusal) => outcome == :refused(refusal) and origin is none
+    }
+}
+
+proof fn unlisted_has_no_close(inputs: Inputs, symbol: Str) {
+  require every row in inputs.closes { row.symbol != symbol }
+  require inputs.actions.size <= Size.max_items()
+
+  claim inputs.decides(symbol, :refused(:no_close), :refused(:no_close), none)
 }

@@ -2,7 +2,7 @@
 
 import time { Date }
 import ./bands { Rules }
-import ./dated_days { DatedDay, from_kept_rows, kept_actions, kept_closes }
+import ./dated_days { DatedDay, Inputs, from_kept_rows, kept_actions, kept_closes }
 import ./due_actions { AppliedAction, DatedAction, due_after, known_after }
 import ./last_closes { DatedClose, LastClose, last_close }
 import ./spellings
@@ -35,6 +35,10 @@ pub proof fn band_is_adjusted_from_its_close(
     own_rows = kept_feed.filter(row => row.symbol == symbol)
     stray_date = latest_stray(symbol, kept, kept_feed)
     prove dated.day.outcomes.get(symbol) == :banded(band)
+    inputs = Inputs { rules, window, closes: kept, actions: kept_feed }
+    exact_outcome = dated.day.exact_outcome(symbol)
+    prove inputs.decides(symbol, :banded(band), exact_outcome, dated.origins.get(symbol))
+    unfold inputs.decides(symbol, :banded(band), exact_outcome, dated.origins.get(symbol))
     prove dated.origins.has(symbol)
     origin = dated.origins[symbol]
     prove dated_outcome(rules, window.earliest_date, own_closes, own_rows, stray_date) returns _

@@ -3,6 +3,8 @@
 must not panic
 
 import ./bands { Band, Rules }
+import ./by_symbol { BySymbol }
+import ./listings { ActionListing, Listing }
 import ./prices { Percent, Price }
 import ./references { Action, Reference }
 import ./refusals { Refusal }
@@ -89,46 +91,24 @@ pub fn Day.new(rules: Rules, closes: [Close], actions: [CorporateAction]) -> Day
     closes.any(row => row.symbol == symbol) or actions.any(row => row.symbol == symbol)
   }
 
-  closes_by_symbol = closes.group_by(row => row.symbol)
-  actions_by_symbol = actions.group_by(row => row.symbol)
-  stray_index = strays.index(closes_by_symbol, actions)
-  prove strays.is_index(stray_index, closes, actions)
-
+  grouped = by_symbol.group(closes, actions)
   var day = Day.empty(rules.ticks)
-  for symbol, own_closes in closes_by_symbol {
-    invariant every done, _ in day.outcomes { closes_by_symbol.has(done) and not _rest.has(done) }
+  for symbol, own_closes in grouped.closes {
+    invariant every done, _ in day.outcomes { grouped.closes.has(done) and not _rest.has(done) }
     invariant every row in closes { _rest.has(row.symbol) or day.outcomes.has(row.symbol) }
 
-    // Without these two steps, the first claim needs a long search.
-    prove own_closes == closes.filter(row => row.symbol == symbol)
-    prove (actions_by_symbol.get(symbol) else []) == actions.filter(row => row.symbol == symbol)
+    own_actions = grouped.actions_of(symbol)
+    is_like_stray = strays.latest_like(grouped.strays, symbol) is not none
 
-    is_like_stray = strays.latest_like(stray_index, symbol) is not none
+    // Without these steps, the first claim needs a long search.
+    prove own_closes == closes.filter(row => row.symbol == symbol)
+    prove own_actions == actions.filter(row => row.symbol == symbol)
     prove is_like_stray == looks_like_a_stray(symbol, closes, actions)
 
-    day.add(
-      symbol,
-      undated_outcome(rules, own_closes, actions_by_symbol.get(symbol) else [], is_like_stray),
-    )
+    day.add(symbol, undated_outcome(rules, own_closes, own_actions, is_like_stray))
   }
 
-  // An action with no close may be a misspelled symbol, so it's reported.
-  for symbol, _ in actions_by_symbol {
-    invariant every done, _ in day.outcomes {
-      closes_by_symbol.has(done) or (actions_by_symbol.has(done) and not _rest.has(done))
-    }
-
-    // The closes' symbols stay in, and each action's symbol is in once it has been visited.
-    invariant every row in closes { day.outcomes.has(row.symbol) }
-    invariant every row in actions { _rest.has(row.symbol) or day.outcomes.has(row.symbol) }
-
-    if not closes_by_symbol.has(symbol) {
-      // This is what `undated_outcome` says of a symbol with no closes.
-      prove closes.filter(row => row.symbol == symbol).size == 0
-      day.add(symbol, :refused(:no_close))
-    }
-  }
-
+  day.add_strays(grouped)
   day
 }
 
@@ -150,6 +130,36 @@ internal fn Day.add(edit self, symbol: Str, decided: ExactOutcome) {
 
   @outcomes[symbol] = decided.outcome()
   @exact_references.push(if decided is :banded(_, exact) { exact } else { none })
+}
+
+// The last step in building a day. An action with no close may have a misspelled symbol, so that
+// symbol is reported, as `no_close`.
+internal fn Day.add_strays<C: Listing, A: ActionListing>(edit self, grouped: BySymbol<C, A>) {
+  proved require every symbol, _ in @outcomes { grouped.closes.has(symbol) }
+
+  claim @ticks == old @ticks
+  claim every symbol: Text {
+    if grouped.actions.has(symbol) and not grouped.closes.has(symbol) {
+      @outcomes.get(symbol) == :refused(:no_close) and @exact_outcome(symbol) == :refused(:no_close)
+    } else {
+      @outcomes.get(symbol) == (old @outcomes).get(symbol)
+        and @exact_outcome(symbol) == (old self).exact_outcome(symbol)
+    }
+  }
+
+  for symbol, _ in grouped.actions {
+    invariant @ticks == old @ticks
+    invariant every other: Text {
+      if grouped.actions.has(other) and not grouped.closes.has(other) and not _rest.has(other) {
+        @outcomes.get(other) == :refused(:no_close) and @exact_outcome(other) == :refused(:no_close)
+      } else {
+        @outcomes.get(other) == (old @outcomes).get(other)
+          and @exact_outcome(other) == (old self).exact_outcome(other)
+      }
+    }
+
+    if not grouped.closes.has(symbol) { @add(symbol, :refused(:no_close)) }
+  }
 }
 
 // Fails with `no_close` for a symbol that wasn't listed at all.

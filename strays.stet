@@ -10,7 +10,7 @@ import ./spellings { essence }
 pub type StrayIndex<When> = Map<List<u8>, When>
 
 pub fn index<C: Listing, A: ActionListing>(
-  closes_by_symbol: Map<Text, List<C>>,
+  closes_by_symbol: Map<Str, List<C>>,
   actions: [A],
 ) -> StrayIndex<A.When> {
   claim every row in actions { closes_by_symbol.has(row.symbol()) or covers(result, row) }
