@@ -13,7 +13,7 @@ pub CsvFolder is PriceFile {
     claim if result is :ok(rows) { is_whole_file(rows, path) }
     claim result is :ok(_) or is_bad_file<Close>(path)
 
-    :ok(@read_rows<Close>(path) catch problem { return :failed(problem) })
+    :ok(@read_file<Close>(path) catch problem { return :failed(problem) })
   }
 }
 
@@ -22,7 +22,7 @@ pub CsvFolder is ActionFeed {
     claim if result is :ok(rows) { is_whole_file(rows, path) }
     claim result is :ok(_) or is_bad_file<CorporateAction>(path)
 
-    :ok(@read_rows<CorporateAction>(path) catch problem { return :failed(problem) })
+    :ok(@read_file<CorporateAction>(path) catch problem { return :failed(problem) })
   }
 }
 
@@ -31,7 +31,7 @@ pub CsvFolder is DatedPriceFile {
     claim if result is :ok(rows) { is_whole_file(rows, path) }
     claim result is :ok(_) or is_bad_file<DatedClose>(path)
 
-    :ok(@read_rows<DatedClose>(path) catch problem { return :failed(problem) })
+    :ok(@read_file<DatedClose>(path) catch problem { return :failed(problem) })
   }
 }
 
@@ -40,11 +40,11 @@ pub CsvFolder is DatedActionFeed {
     claim if result is :ok(rows) { is_whole_file(rows, path) }
     claim result is :ok(_) or is_bad_file<DatedAction>(path)
 
-    :ok(@read_rows<DatedAction>(path) catch problem { return :failed(problem) })
+    :ok(@read_file<DatedAction>(path) catch problem { return :failed(problem) })
   }
 }
 
-fn CsvFolder.read_rows<Row: FileRow>(self, path: Str) -> List<Row> fails ReadProblem {
+fn CsvFolder.read_file<Row: FileRow>(self, path: Str) -> List<Row> fails ReadProblem {
   text = @read_text(path)
   Row.parse_file(text) catch bad { fail :invalid(bad.line, bad.reason) }
 }

@@ -81,23 +81,31 @@ const trimmed = csv.RecordOptions { trim_cells: true }
 
 pub fn parse_closes(text: Str) -> List<Close> fails BadLine {
   claim if succeeds { result.size == row_count(text) }
-  claim if succeeds { is_ended(text) and has_one_line_rows(text) }
+  claim if succeeds { is_ended(text) and file_is_unbroken(text) }
 
-  parse_rows<CloseRow>(text).map(((_, row)) => Close { symbol: row.symbol, price: row.close })
+  read_rows(text, csv.column_names<CloseRow>(), reader => {
+    row = reader.decode<CloseRow>(trimmed)
+    Close { symbol: row.symbol, price: row.close }
+  })
 }
 
 pub fn parse_actions(text: Str) -> List<CorporateAction> fails BadLine {
   // No row is skipped, and a repeated one isn't merged, since a Day has to see it to refuse it.
   claim if succeeds { result.size == row_count(text) }
-  claim if succeeds { is_ended(text) and has_one_line_rows(text) }
+  claim if succeeds { is_ended(text) and file_is_unbroken(text) }
 
-  parse_rows<ActionRow>(text)
-    .map(((line, row)) => CorporateAction { symbol: row.symbol, action: row.to_action(line) })
+  // Unlike a dated feed, this reports any other fault in the file ahead of terms that don't suit
+  // their kind. So `to_action` has to wait until every row has been read.
+  read_rows(
+    text,
+    csv.column_names<ActionRow>(),
+    reader => (reader.line, reader.decode<ActionRow>(trimmed)),
+  ).map(((line, row)) => CorporateAction { symbol: row.symbol, action: row.to_action(line) })
 }
 
 pub fn parse_dated_closes(text: Str) -> List<DatedClose> fails BadLine {
   claim if succeeds { result.size == row_count(text) }
-  claim if succeeds { is_ended(text) and has_one_line_rows(text) }
+  claim if succeeds { is_ended(text) and file_is_unbroken(text) }
 
   read_rows(text, csv.column_names<DatedCloseRow>(), reader => {
     row = reader.decode<DatedCloseRow>(trimmed)
@@ -108,7 +116,7 @@ pub fn parse_dated_closes(text: Str) -> List<DatedClose> fails BadLine {
 pub fn parse_dated_actions(text: Str) -> List<DatedAction> fails BadLine {
   // An unknown or unfinished action is kept too, since its instrument is refused if it's due.
   claim if succeeds { result.size == row_count(text) }
-  claim if succeeds { is_ended(text) and has_one_line_rows(text) }
+  claim if succeeds { is_ended(text) and file_is_unbroken(text) }
 
   read_rows(text, csv.column_names<ActionRow>() + csv.column_names<DatedActionRow>(), reader => {
     row = reader.decode<DatedActionRow>(trimmed)
@@ -156,14 +164,6 @@ fn ActionRow.to_action(self, line: Int) -> Action fails BadLine {
   }
 }
 
-// Returns each row with its line number.
-fn parse_rows<Row: csv.Csv + Owned>(text: Str) -> List<(Int, Row)> fails BadLine {
-  claim if succeeds { result.size == row_count(text) }
-  claim if succeeds { is_ended(text) and has_one_line_rows(text) }
-
-  read_rows(text, csv.column_names<Row>(), reader => (reader.line, reader.decode<Row>(trimmed)))
-}
-
 // Returns what `convert` makes of each row. The header has to have all of `columns`.
 fn read_rows<Row: Owned>(
   text: Str,
@@ -174,7 +174,7 @@ fn read_rows<Row: Owned>(
   proved require not columns.is_empty()
 
   claim if succeeds { result.size == row_count(text) }
-  claim if succeeds { is_ended(text) and has_one_line_rows(text) }
+  claim if succeeds { is_ended(text) and file_is_unbroken(text) }
 
   // CSV doesn't ask for a last line break, but without one, 148.30 that's cut to 14 would be read.
   if not text.ends_with("\n") { fail cut_off(text) }
@@ -195,8 +195,10 @@ fn read_rows<Row: Owned>(
 
     while next_row(edit reader) {
       invariant rows.size + csv.table_of(reader.remaining(), ',').size == row_count(text)
-      invariant has_one_line_rows(text) == are_one_line(csv.table_of(reader.remaining(), ','))
+      invariant file_is_unbroken(text) == table_is_unbroken(csv.table_of(reader.remaining(), ','))
 
+      // The order decides the message. A cell that's converted is refused by its column's name, as
+      // in "close: must be a number", and only what gets past that is refused for a line break.
       rows.push(convert(reader))
       refuse_line_breaks(reader)
     }
@@ -213,7 +215,7 @@ fn read_rows<Row: Owned>(
 
 fn read_header(text: Str) -> csv.Reader fails csv.ParseError | BadLine {
   claim if succeeds and result.names.size > 0 {
-    has_one_line_rows(text) == are_one_line(csv.table_of(result.remaining(), ','))
+    file_is_unbroken(text) == table_is_unbroken(csv.table_of(result.remaining(), ','))
   }
 
   // It's read as a plain row first, since `named_reader` can't say where a bad one began.
@@ -229,8 +231,9 @@ fn next_row(edit reader: csv.Reader) -> Bool fails csv.ParseError | BadLine {
   spec before = csv.table_of((old reader).remaining(), ',')
 
   claim if succeeds and result {
-    are_one_line(before)
-      == (has_no_break(reader.row) and are_one_line(csv.table_of(reader.remaining(), ',')))
+    table_is_unbroken(before)
+      == (current_row_is_unbroken(reader)
+        and table_is_unbroken(csv.table_of(reader.remaining(), ',')))
   }
 
   reader.next() catch bad {
@@ -241,7 +244,7 @@ fn next_row(edit reader: csv.Reader) -> Bool fails csv.ParseError | BadLine {
 
 // CSV allows a line break between quotes, but then two stray ones would swallow the rows between.
 fn refuse_line_breaks(reader: csv.Reader) fails BadLine {
-  claim succeeds == has_no_break(reader.row)
+  claim succeeds == current_row_is_unbroken(reader)
 
   if reader.row.any(cell => cell.has('\n') or cell.has('\r')) { fail broken_cell(reader.line) }
 }
@@ -271,18 +274,18 @@ spec fn row_count(text: Str) -> Int { csv.table_of(csv.without_bom(text, true), 
 spec fn is_ended(text: Str) -> Bool { text.bytes.last() == '\n' }
 
 // Whether no cell holds a line break, even in the header. One that did could hide whole rows.
-spec fn has_one_line_rows(text: Str) -> Bool {
-  are_one_line(csv.table_of(csv.without_bom(text, true), ','))
+spec fn file_is_unbroken(text: Str) -> Bool {
+  table_is_unbroken(csv.table_of(csv.without_bom(text, true), ','))
 }
 
-spec fn are_one_line(rows: [List<List<u8>>]) -> Bool {
-  every row in rows { is_one_line(row) }
+spec fn table_is_unbroken(rows: [List<List<u8>>]) -> Bool {
+  every row in rows {
+    every cell in row { cell_is_unbroken(cell) }
+  }
 }
 
-spec fn is_one_line(row: [List<u8>]) -> Bool {
-  every cell in row { not cell.has('\n') and not cell.has('\r') }
+spec fn current_row_is_unbroken(reader: csv.Reader) -> Bool {
+  every cell in reader.row { cell_is_unbroken(cell.bytes) }
 }
 
-spec fn has_no_break(row: [Text]) -> Bool {
-  every cell in row { not cell.bytes.has('\n') and not cell.bytes.has('\r') }
-}
+spec fn cell_is_unbroken(cell: [u8]) -> Bool { not cell.has('\n') and not cell.has('\r') }

@@ -29,9 +29,9 @@ fn load_together<CloseRow: Owned, ActionRow: Key + Copy + Owned>(
   (closes, actions)
 }
 
-fn rows_at<Row: Owned>(path: Str, read_rows: fn(Str) -> List<Row> fails ReadProblem) -> List<Row>
+fn rows_at<Row: Owned>(path: Str, read_source: fn(Str) -> List<Row> fails ReadProblem) -> List<Row>
     fails LoadError {
-  read_rows(path) catch problem { fail LoadError { path, problem } }
+  read_source(path) catch problem { fail LoadError { path, problem } }
 }
 
 // Besides its provider's answers, a call can end as `timed_out`, `canceled` or `malformed`. Each
