@@ -27,12 +27,10 @@ pub FakeActionFeed is ActionFeed {
 
 pub shared data FakePriceFile { rows: List<Close> = [], index: CloseIndex = CloseIndex {} }
 
-// Replaces any close that the symbol already has.
+// Replaces any close that the symbol already has. With over 1,000 rows, it can miss one whose
+// symbol a test has edited in `rows` itself. README.md says when.
 pub fn FakePriceFile.set_close(edit self, symbol: Str, price: Price) {
-  close = Close { symbol, price }
-  if @index.try_set(edit @rows, close, row => (row.symbol, none)) { return }
-  @rows.retain(row => row.symbol != symbol)
-  @rows.push(close)
+  @index.set(edit @rows, Close { symbol, price })
 }
 
 pub FakePriceFile is PriceFile {
@@ -69,12 +67,11 @@ pub shared data FakeDatedPriceFile {
   index: CloseIndex = CloseIndex {},
 }
 
-// Replaces any close that the symbol already has on that date. A `price` of none is a blank.
+// Replaces any close that the symbol already has on that date. A `price` of none is a blank. With
+// over 1,000 rows, it can miss one whose symbol or date a test has edited in `rows` itself.
+// README.md says when.
 pub fn FakeDatedPriceFile.set_close(edit self, symbol: Str, date: Date, price: Price?) {
-  close = DatedClose { symbol, date, price }
-  if @index.try_set(edit @rows, close, row => (row.symbol, row.date)) { return }
-  @rows.retain(row => row.symbol != symbol or row.date != date)
-  @rows.push(close)
+  @index.set(edit @rows, DatedClose { symbol, date, price })
 }
 
 pub FakeDatedPriceFile is DatedPriceFile {
@@ -84,46 +81,69 @@ pub FakeDatedPriceFile is DatedPriceFile {
 // A close's symbol, and its date if it has one.
 type CloseKey = (Text, Date?)
 
+// A search asks `has_key_of` of every row, since `key` would copy each symbol. It's inlined, or
+// else a search takes about a third longer in a test.
+trait Keyed: Copy + Owned {
+  key(self) -> CloseKey
+  has_key_of(self, other: Self) -> Bool
+}
+
+days.Close is Keyed {
+  fn key(self) -> CloseKey { (@symbol, none) }
+  inline fn has_key_of(self, other: Close) -> Bool { @symbol == other.symbol }
+}
+
+last_closes.DatedClose is Keyed {
+  fn key(self) -> CloseKey { (@symbol, @date) }
+  inline fn has_key_of(self, other: DatedClose) -> Bool {
+    @symbol == other.symbol and @date == other.date
+  }
+}
+
 // Up to this many rows are searched on each call, so a test may have edited them in any way.
 const few_rows = 1_000
 
-// Finds a close among the first `size` rows of a long list. A key that's on several rows has a
-// place of none. A test can edit the rows itself, and `last` is kept to notice that.
-data CloseIndex { places: Map<CloseKey, Size?> = Map(), size: Size = 0, last: CloseKey? = none }
+// Where a key is among the rows. It's `unknown` if only a search can tell, as when it's on several.
+type Place = nowhere | only_at(Size) | unknown
 
-// Puts `close` in `rows`, in place of the one that has its key, if any. Returns false, and leaves
-// the rows as they were, if they have to be searched.
-fn CloseIndex.try_set<Row: Copy + Owned>(
-  edit self,
-  edit rows: List<Row>,
-  close: Row,
-  key_of: fn(Row) -> CloseKey,
-) -> Bool {
-  if rows.size > few_rows {
-    @catch_up(rows, key_of)
-    key = key_of(close)
-    place = @places.get(key) else {
+// Has the place of each key that's on the first `size` rows of a long list. A test can edit the
+// rows itself, and `last` is kept to notice that.
+data CloseIndex { places: Map<CloseKey, Place> = Map(), size: Size = 0, last: CloseKey? = none }
+
+// Puts `close` in `rows`, in place of any that have its key.
+fn CloseIndex.set<Row: Keyed>(edit self, edit rows: List<Row>, take close: Row) {
+  match @find(rows, close) {
+    :nowhere => {
       rows.push(close)
-      @catch_up(rows, key_of)
-      return true
+      @catch_up(rows)
     }
+    :only_at(at) => rows[at] = close
+    :unknown => {
+      rows.retain(row => not row.has_key_of(close))
+      rows.push(close)
 
-    if place is some(at) and key_of(rows[at]) == key {
-      rows[at] = close
-      return true
+      // Rows may have moved up, so the index starts again.
+      self = CloseIndex {}
     }
   }
+}
 
-  self = CloseIndex {}
-  false
+// Brings the index up to date and looks `close` up, unless the list is short enough to search.
+fn CloseIndex.find<Row: Keyed>(edit self, rows: [Row], close: Row) -> Place {
+  if rows.size <= few_rows { return :unknown }
+  @catch_up(rows)
+  place = @places.get(close.key()) else :nowhere
+
+  // A test may have put another row there.
+  if place is :only_at(at) and not rows[at].has_key_of(close) { :unknown } else { place }
 }
 
 // Takes in the rows that were added, or starts again if the last one has moved.
-fn CloseIndex.catch_up<Row: Copy + Owned>(edit self, rows: [Row], key_of: fn(Row) -> CloseKey) {
-  if rows.get(@size - 1).map(row => key_of(row)) != @last { self = CloseIndex {} }
+fn CloseIndex.catch_up<Row: Keyed>(edit self, rows: [Row]) {
+  if rows.get(@size - 1).map(row => row.key()) != @last { self = CloseIndex {} }
   for at in @size..rows.size {
-    key = key_of(rows[at])
-    @places[key] = if @places.has(key) { none } else { at }
+    key = rows[at].key()
+    @places[key] = if @places.has(key) { :unknown } else { :only_at(at) }
     @last = key
   }
 
