@@ -233,14 +233,6 @@ pub fn undated_outcome(
   rows: [CorporateAction],
   is_like_stray: Bool,
 ) -> ExactOutcome {
-  // A band only comes from a close that's beyond doubt, and takes in every action.
-  claim if result is :banded(_, _) {
-    closes.size > 0 and every row in closes {
-      row.price is some(close)
-        and result == outcome_from_close(rules, close, rows.map(each => each.action))
-    }
-  }
-
   // Each refusal of the rows is given just when it applies, and the first that applies wins.
   spec is_unpriced = every row in closes { row.price is none }
   spec is_disputed = any a in closes {

@@ -2,7 +2,7 @@
 
 part of price_bands
 
-import ./tallies { are_same_rows }
+import ./same_rows { are_same_rows }
 
 // Reads the feed before the closes and again after them. If it's the same, then it goes with those
 // closes, whichever version they're of. Reading the closes twice would usually cost far more.

@@ -7,7 +7,8 @@ import ./refusals { Refusal }
 // Holders get `new_shares` in place of every `old_shares`. A 5% stock dividend is 21 for 20.
 pub data Split { new_shares: Shares, old_shares: Shares }
 
-// A dividend is cash for each share that was held at the close, before any of the day's splits.
+// A dividend is cash for each share that's held just before its ex-date. So it's per old share of a
+// split on that date, and per new share of an earlier one. An undated day has only one ex-date.
 pub type Action = split(Split) | dividend(Price)
 
 // An exact price of `numerator / denominator` units.
