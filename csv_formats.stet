@@ -56,79 +56,61 @@ DatedCloseRow is csv.Csv
 data DatedActionRow { symbol: Symbol, ex_date: DateCell, action: FilledText }
 DatedActionRow is csv.Csv
 
-// Gives each type of row its parser, so that `CsvFolder` and its claims can treat all four alike.
-pub trait FileRow: Equal + Owned {
+const trimmed = csv.RecordOptions { trim_cells: true }
+
+// A type of row that a whole file can be read as. `CsvFolder` and its claims treat all four alike.
+internal trait FileRow: Equal + Owned {
   parse_file(text: Str) -> List<Self> fails BadLine uses nothing
+    // No row is skipped, and a repeated one isn't merged, since a day has to see it to refuse it.
+    claim if succeeds { result.size == row_count(text) }
+    claim if succeeds { is_ended(text) and file_is_unbroken(text) }
 }
 
 Close is FileRow {
-  fn parse_file(text: Str) -> List<Close> { parse_closes(text) }
+  fn parse_file(text: Str) -> List<Close> fails BadLine {
+    read_rows(text, csv.column_names<CloseRow>(), reader => {
+      row = reader.decode<CloseRow>(trimmed)
+      Close { symbol: row.symbol, price: row.close }
+    })
+  }
 }
 
 CorporateAction is FileRow {
-  fn parse_file(text: Str) -> List<CorporateAction> { parse_actions(text) }
+  fn parse_file(text: Str) -> List<CorporateAction> fails BadLine {
+    // Unlike a dated feed, this reports any other fault in the file ahead of terms that don't suit
+    // their kind. So `to_action` has to wait until every row has been read.
+    read_rows(
+      text,
+      csv.column_names<ActionRow>(),
+      reader => (reader.line, reader.decode<ActionRow>(trimmed)),
+    ).map(((line, row)) => CorporateAction { symbol: row.symbol, action: row.to_action(line) })
+  }
 }
 
 DatedClose is FileRow {
-  fn parse_file(text: Str) -> List<DatedClose> { parse_dated_closes(text) }
+  fn parse_file(text: Str) -> List<DatedClose> fails BadLine {
+    read_rows(text, csv.column_names<DatedCloseRow>(), reader => {
+      row = reader.decode<DatedCloseRow>(trimmed)
+      DatedClose { symbol: row.symbol, date: row.date.value, price: row.close }
+    })
+  }
 }
 
 DatedAction is FileRow {
-  fn parse_file(text: Str) -> List<DatedAction> { parse_dated_actions(text) }
-}
+  fn parse_file(text: Str) -> List<DatedAction> fails BadLine {
+    // An unknown or unfinished action is kept too, since its instrument is refused if it's due.
+    read_rows(text, csv.column_names<ActionRow>() + csv.column_names<DatedActionRow>(), reader => {
+      row = reader.decode<DatedActionRow>(trimmed)
+      action: Action? = if Kind.from_name(row.action) is none {
+        none
+      } else {
+        terms = reader.decode<ActionRow>(trimmed)
+        if terms.is_unfinished() { none } else { terms.to_action(reader.line) }
+      }
 
-const trimmed = csv.RecordOptions { trim_cells: true }
-
-pub fn parse_closes(text: Str) -> List<Close> fails BadLine {
-  claim if succeeds { result.size == row_count(text) }
-  claim if succeeds { is_ended(text) and file_is_unbroken(text) }
-
-  read_rows(text, csv.column_names<CloseRow>(), reader => {
-    row = reader.decode<CloseRow>(trimmed)
-    Close { symbol: row.symbol, price: row.close }
-  })
-}
-
-pub fn parse_actions(text: Str) -> List<CorporateAction> fails BadLine {
-  // No row is skipped, and a repeated one isn't merged, since a Day has to see it to refuse it.
-  claim if succeeds { result.size == row_count(text) }
-  claim if succeeds { is_ended(text) and file_is_unbroken(text) }
-
-  // Unlike a dated feed, this reports any other fault in the file ahead of terms that don't suit
-  // their kind. So `to_action` has to wait until every row has been read.
-  read_rows(
-    text,
-    csv.column_names<ActionRow>(),
-    reader => (reader.line, reader.decode<ActionRow>(trimmed)),
-  ).map(((line, row)) => CorporateAction { symbol: row.symbol, action: row.to_action(line) })
-}
-
-pub fn parse_dated_closes(text: Str) -> List<DatedClose> fails BadLine {
-  claim if succeeds { result.size == row_count(text) }
-  claim if succeeds { is_ended(text) and file_is_unbroken(text) }
-
-  read_rows(text, csv.column_names<DatedCloseRow>(), reader => {
-    row = reader.decode<DatedCloseRow>(trimmed)
-    DatedClose { symbol: row.symbol, date: row.date.value, price: row.close }
-  })
-}
-
-pub fn parse_dated_actions(text: Str) -> List<DatedAction> fails BadLine {
-  // An unknown or unfinished action is kept too, since its instrument is refused if it's due.
-  claim if succeeds { result.size == row_count(text) }
-  claim if succeeds { is_ended(text) and file_is_unbroken(text) }
-
-  read_rows(text, csv.column_names<ActionRow>() + csv.column_names<DatedActionRow>(), reader => {
-    row = reader.decode<DatedActionRow>(trimmed)
-    action: Action? = if Kind.from_name(row.action) is none {
-      none
-    } else {
-      terms = reader.decode<ActionRow>(trimmed)
-      if terms.is_unfinished() { none } else { terms.to_action(reader.line) }
-    }
-
-    DatedAction { symbol: row.symbol, ex_date: row.ex_date.value, action }
-  })
+      DatedAction { symbol: row.symbol, ex_date: row.ex_date.value, action }
+    })
+  }
 }
 
 // Whether it's been announced with none of its terms yet.

@@ -5,12 +5,12 @@ const header = "symbol,action,new_shares,old_shares,amount\n"
 
 test "closes are read by column name, as a spreadsheet saves them" {
   text = "\u{feff}volume, close, symbol\r\n12, 41.37, ACME\r\n\r\n0,,\"NEW\"\r\n"
-  expect parse_closes(text)
+  expect Close.parse_file(text)
     == [Close { symbol: "ACME", price: 41.37 }, Close { symbol: "NEW", price: none }]
 }
 
 test "splits and dividends are read" {
-  expect parse_actions("{header}ACME,split,3,2,\nBOLT, dividend, , , 0.125\n") == [
+  expect CorporateAction.parse_file("{header}ACME,split,3,2,\nBOLT, dividend, , , 0.125\n") == [
     CorporateAction { symbol: "ACME", action: split(3, 2) },
     CorporateAction { symbol: "BOLT", action: :dividend(0.125) },
   ]
@@ -18,21 +18,27 @@ test "splits and dividends are read" {
 
 test "actions are read by column name too" {
   text = "old_shares,note,amount,symbol,new_shares,action\n2,\"a, b\",,ACME,3,split\n"
-  expect parse_actions(text) == [CorporateAction { symbol: "ACME", action: split(3, 2) }]
+  expect CorporateAction.parse_file(text)
+    == [CorporateAction { symbol: "ACME", action: split(3, 2) }]
 }
 
 test "a symbol keeps its spelling, apart from the spaces around it" {
   symbol = each("acme", "Brk.B", "BRK B", "007", "#A", "ÅF")
-  expect parse_closes("symbol,close\n {symbol}\t,1\n") == [Close { symbol, price: 1 }]
-  expect parse_actions("{header} {symbol}\t,split,2,1,\n")
+  expect Close.parse_file("symbol,close\n {symbol}\t,1\n") == [Close { symbol, price: 1 }]
+  expect CorporateAction.parse_file("{header} {symbol}\t,split,2,1,\n")
     == [CorporateAction { symbol, action: split(2, 1) }]
 }
 
 // Returns what each file's reader makes of a quoted symbol, or none if it refuses that row.
 fn symbols_read(symbol: Str) -> (Text?, Text?) {
   cell = "\"{symbol.replace("\"", "\"\"")}\""
-  closes = parse_closes("symbol,close\n{cell},1\n") catch BadLine { line: 2, .. } { [] }
-  actions = parse_actions("{header}{cell},split,2,1,\n") catch BadLine { line: 2, .. } { [] }
+  closes = Close.parse_file("symbol,close\n{cell},1\n") catch BadLine { line: 2, .. } { [] }
+  actions = CorporateAction.parse_file(
+    "{header}{cell},split,2,1,\n"
+  ) catch BadLine { line: 2, .. } {
+    []
+  }
+
   (closes.first()?.symbol, actions.first()?.symbol)
 }
 
@@ -70,51 +76,50 @@ test "a symbol may have any character that can be seen" {
 }
 
 test "a row that's repeated is read each time" {
-  expect parse_closes("symbol,close\nACME,1\nACME,1\n").size == 2
-  expect parse_actions("{header}ACME,split,2,1,\nACME,split,2,1,\n").size == 2
+  expect Close.parse_file("symbol,close\nACME,1\nACME,1\n").size == 2
+  expect CorporateAction.parse_file("{header}ACME,split,2,1,\nACME,split,2,1,\n").size == 2
 }
 
 test "the last row needs its line break, and all of its cells" {
   row = "BOLT,split,21,20,"
-  expect parse_actions("{header}{row}\n")
+  expect CorporateAction.parse_file("{header}{row}\n")
     == [CorporateAction { symbol: "BOLT", action: split(21, 20) }]
-  expect parse_actions("{header}{row}") fails BadLine { line: 2, .. }
+  expect CorporateAction.parse_file("{header}{row}") fails BadLine { line: 2, .. }
 
   part = row[..each(1..row.size)]
-  expect parse_actions("{header}{part}{each("", "\n")}") fails BadLine { line: 2, .. }
+  expect CorporateAction.parse_file("{header}{part}{each("", "\n")}") fails BadLine { line: 2, .. }
 }
 
 test "each column is needed, even if there are no rows" {
   column = each("symbol", "action", "new_shares", "old_shares", "amount")
-  expect parse_actions(header.replace(column, "other")) fails BadLine {
+  expect CorporateAction.parse_file(header.replace(column, "other")) fails BadLine {
     line: 1,
     reason: "there's no column called {column}",
   }
 }
 
 test "a column that's there twice fails the file" {
-  expect parse_closes("symbol,close,{each("close", " close")}\nACME,1,2\n") fails BadLine { .. }
+  expect Close.parse_file("symbol,close,{each("close", " close")}\nACME,1,2\n") fails BadLine { .. }
 }
 
 test "a line number counts blank lines" {
   row = each("BOLT,split,2,,", "BOLT,dividend,,,", "BOLT,split,0,1,", "BOLT,split")
   text = "note,{header}\n\"A B\",ACME,split,2,1,\n\n,{row}\n"
-  expect parse_actions(text) fails BadLine { line: 5, .. }
+  expect CorporateAction.parse_file(text) fails BadLine { line: 5, .. }
 }
 
 test "a day with no actions still has its header" {
-  expect parse_actions(header) == []
-  expect parse_actions(each("", "\n", "symbol,action\n", "symbol,close\n")) fails BadLine {
-    line: 1,
-    ..,
-  }
+  expect CorporateAction.parse_file(header) == []
+  expect CorporateAction.parse_file(
+    each("", "\n", "symbol,action\n", "symbol,close\n")
+  ) fails BadLine { line: 1, .. }
 
-  expect parse_closes(each("", header)) fails BadLine { line: 1, .. }
+  expect Close.parse_file(each("", header)) fails BadLine { line: 1, .. }
 }
 
 test "a close that isn't exactly a price fails the file" {
   row = each("BOLT,-1", "BOLT,n/a", "BOLT,1.000000001", "BOLT,1e11", "BOLT,1,000", "BOLT", " ,5")
-  expect parse_closes("symbol,close\nACME,1\n{row}\n") fails BadLine { line: 3, .. }
+  expect Close.parse_file("symbol,close\nACME,1\n{row}\n") fails BadLine { line: 3, .. }
 }
 
 test "an action that isn't understood in full fails the file" {
@@ -140,12 +145,15 @@ test "an action that isn't understood in full fails the file" {
     "\"BOLT,split,2,1,",
   )
 
-  expect parse_actions("{header}ACME,split,2,1,\n{row}\n") fails BadLine { line: 3, .. }
+  expect CorporateAction.parse_file("{header}ACME,split,2,1,\n{row}\n") fails BadLine {
+    line: 3,
+    ..,
+  }
 }
 
 test "any prices and ratios read back exactly" (closes: List<Price>, actions: List<Action>) {
   close_lines = closes.map(price => "ACME,{price}\n").join("")
-  expect parse_closes("symbol,close\n{close_lines}")
+  expect Close.parse_file("symbol,close\n{close_lines}")
     == closes.map(price => Close { symbol: "ACME", price })
 
   action_lines = actions.map(action => match action {
@@ -153,7 +161,8 @@ test "any prices and ratios read back exactly" (closes: List<Price>, actions: Li
     :dividend(amount) => "ACME,dividend,,,{amount}\n"
   })
 
-  expect parse_actions("{header}{action_lines.join("")}").map(row => row.action) == actions
+  expect CorporateAction.parse_file("{header}{action_lines.join("")}").map(row => row.action)
+    == actions
 }
 
 const dated_header = "ex_date,{header}"
@@ -161,21 +170,21 @@ const dated_header = "ex_date,{header}"
 test "dated rows are read by column name, and a close may be blank" {
   text =
     "\u{feff}close, date, note, symbol\r\n41.37, 2027-01-05\t,, ACME\r\n,\"2027-01-06\",,NEW\r\n"
-  expect parse_dated_closes(text) == [
+  expect DatedClose.parse_file(text) == [
     DatedClose { symbol: "ACME", date: january(5), price: 41.37 },
     DatedClose { symbol: "NEW", date: january(6), price: none },
   ]
 
   rows = "2027-01-05,ACME, split ,3,2,\n 2027-01-06 ,BOLT,\tdividend,,,0.125\n"
-  expect parse_dated_actions("{dated_header}{rows}") == [
+  expect DatedAction.parse_file("{dated_header}{rows}") == [
     DatedAction { symbol: "ACME", ex_date: january(5), action: split(3, 2) },
     DatedAction { symbol: "BOLT", ex_date: january(6), action: Action.dividend(0.125) },
   ]
 }
 
 test "any date reads back exactly" (date: Date) {
-  expect parse_dated_closes("symbol,date,close\nACME,{date},1\n")[0].date == date
-  expect parse_dated_actions("{dated_header}{date},ACME,split,2,1,\n")[0].ex_date == date
+  expect DatedClose.parse_file("symbol,date,close\nACME,{date},1\n")[0].date == date
+  expect DatedAction.parse_file("{dated_header}{date},ACME,split,2,1,\n")[0].ex_date == date
 }
 
 test "a date has to be a real one, in just the form 2027-01-07" {
@@ -194,26 +203,26 @@ test "a date has to be a real one, in just the form 2027-01-07" {
     "2027-01-07\u{a0}",
   )
 
-  expect parse_dated_closes("symbol,date,close\nACME,{date},{each("1", "")}\n") fails BadLine {
+  expect DatedClose.parse_file("symbol,date,close\nACME,{date},{each("1", "")}\n") fails BadLine {
     line: 2,
     reason: "date: must be a real date, such as 2027-01-07",
   }
 
-  expect parse_dated_actions(
+  expect DatedAction.parse_file(
     "{dated_header}{date},ACME,{each("split", "spinoff")},2,1,\n"
   ) fails BadLine { line: 2, reason: "ex_date: must be a real date, such as 2027-01-07" }
 }
 
 test "each column of a dated file is needed, even if there are no rows" {
   for column in ["symbol", "date", "close"] {
-    expect parse_dated_closes("symbol,date,close\n".replace(column, "other")) fails BadLine {
+    expect DatedClose.parse_file("symbol,date,close\n".replace(column, "other")) fails BadLine {
       line: 1,
       reason: "there's no column called {column}",
     }
   }
 
   for column in ["symbol", "ex_date", "action", "new_shares", "old_shares", "amount"] {
-    expect parse_dated_actions(dated_header.replace(column, "other")) fails BadLine {
+    expect DatedAction.parse_file(dated_header.replace(column, "other")) fails BadLine {
       line: 1,
       reason: "there's no column called {column}",
     }
@@ -223,7 +232,7 @@ test "each column of a dated file is needed, even if there are no rows" {
 test "in a dated feed, another kind loads, and its shares and amount aren't read" {
   kind = each("spinoff", "Split", "DIVIDEND", "split\u{a0}", "stock dividend")
   cells = each(",,", "2,1,", "0,-1.5,n/a")
-  expect parse_dated_actions("{dated_header}2027-01-05,ACME,{kind},{cells}\n")
+  expect DatedAction.parse_file("{dated_header}2027-01-05,ACME,{kind},{cells}\n")
     == [DatedAction { symbol: "ACME", ex_date: january(5), action: none }]
 }
 
@@ -240,14 +249,14 @@ test "a dated split or dividend is either whole, or unfinished, or else it fails
   (new_shares, old_shares, amount) = (each(Fill.all), each(Fill.all), each(Fill.all))
   text = "{dated_header}2027-01-05,A,{kind},{new_shares.cell},{old_shares.cell},{amount.cell}\n"
   if new_shares.is_blank and old_shares.is_blank and amount.is_blank {
-    expect parse_dated_actions(text)
-      == parse_dated_actions("{dated_header}2027-01-05,A,spinoff,,,\n")
+    expect DatedAction.parse_file(text)
+      == DatedAction.parse_file("{dated_header}2027-01-05,A,spinoff,,,\n")
   } else if kind == "split" and new_shares is :two and old_shares is :two and amount.is_blank {
-    expect parse_dated_actions(text)[0].action == split(2, 2)
+    expect DatedAction.parse_file(text)[0].action == split(2, 2)
   } else if kind == "dividend" and new_shares.is_blank and old_shares.is_blank and amount is :two {
-    expect parse_dated_actions(text)[0].action == Action.dividend(2)
+    expect DatedAction.parse_file(text)[0].action == Action.dividend(2)
   } else {
-    expect parse_dated_actions(text) fails BadLine { line: 2, .. }
+    expect DatedAction.parse_file(text) fails BadLine { line: 2, .. }
   }
 }
 
@@ -266,8 +275,8 @@ test "the other rules for rows still apply to a dated feed" {
   )
 
   text = "{dated_header}2027-01-05,ACME,spinoff,,,\n2027-01-05,{row}\n"
-  expect parse_dated_actions(text) fails BadLine { line: 3, .. }
-  expect parse_dated_actions("{dated_header}2027-01-05,A,dividend,,,0.8") fails BadLine {
+  expect DatedAction.parse_file(text) fails BadLine { line: 3, .. }
+  expect DatedAction.parse_file("{dated_header}2027-01-05,A,dividend,,,0.8") fails BadLine {
     line: 2,
     ..,
   }
@@ -275,7 +284,7 @@ test "the other rules for rows still apply to a dated feed" {
 
 test "the other rules for rows still apply to dated closes" {
   row = each("BOLT,-1\n", "BOLT,n/a\n", "BOLT,1.000000001\n", " ,5\n", "B\u{a0},5\n", "BOLT,14")
-  expect parse_dated_closes("date,symbol,close\n2027-01-05,{row}") fails BadLine { line: 2, .. }
+  expect DatedClose.parse_file("date,symbol,close\n2027-01-05,{row}") fails BadLine { line: 2, .. }
 }
 
 // Each kind of file, with a good row for the symbol `@`.
@@ -288,10 +297,10 @@ table Layout    | columns: Str                                         | row: St
 
 fn Layout.symbols_in(self, text: Str) -> List<Text> {
   match self {
-    :closes => parse_closes(text).map(row => row.symbol)
-    :actions => parse_actions(text).map(row => row.symbol)
-    :dated_closes => parse_dated_closes(text).map(row => row.symbol)
-    :dated_actions => parse_dated_actions(text).map(row => row.symbol)
+    :closes => Close.parse_file(text).map(row => row.symbol)
+    :actions => CorporateAction.parse_file(text).map(row => row.symbol)
+    :dated_closes => DatedClose.parse_file(text).map(row => row.symbol)
+    :dated_actions => DatedAction.parse_file(text).map(row => row.symbol)
   }
 }
 
@@ -345,18 +354,25 @@ test "a line break in any cell fails the file at the line where that cell begins
 test "terms that don't suit their kind are reported last if undated, and in their turn if dated" {
   reason = "a split needs new_shares and old_shares, and no amount"
   (unsuited, unreadable) = ("A,split,2,,", "B,split,0,1,")
-  expect parse_actions("{header}{unsuited}\n{unsuited}\n") fails BadLine { line: 2, reason }
-  expect parse_actions("{header}{unsuited}\n{unreadable}\n") fails BadLine { line: 3, .. }
-  expect parse_actions("note,{header}\"x\ny\",{unsuited}\n") fails BadLine {
+  expect CorporateAction.parse_file("{header}{unsuited}\n{unsuited}\n") fails BadLine {
+    line: 2,
+    reason,
+  }
+
+  expect CorporateAction.parse_file("{header}{unsuited}\n{unreadable}\n") fails BadLine {
+    line: 3,
+    ..,
+  }
+
+  expect CorporateAction.parse_file("note,{header}\"x\ny\",{unsuited}\n") fails BadLine {
     line: 2,
     reason: "a quoted cell holds a line break, or has a stray quote",
   }
 
-  expect parse_dated_actions(
+  expect DatedAction.parse_file(
     "{dated_header}2027-01-05,{unsuited}\n2027-01-05,{unreadable}\n"
   ) fails BadLine { line: 2, reason }
-  expect parse_dated_actions("note,{dated_header}\"x\ny\",2027-01-05,{unsuited}\n") fails BadLine {
-    line: 2,
-    reason,
-  }
+  expect DatedAction.parse_file(
+    "note,{dated_header}\"x\ny\",2027-01-05,{unsuited}\n"
+  ) fails BadLine { line: 2, reason }
 }

@@ -8,10 +8,10 @@ import ./due_actions { DatedAction }
 import ./last_closes { DatedClose }
 
 // A row of the closes or of the feed.
-pub trait Listing: Copy + Owned { symbol(self) -> Str uses nothing }
+internal trait Listing: Copy + Owned { symbol(self) -> Str uses nothing }
 
 // A row of the feed. `When` is `Today` in an undated day, and a Date in a dated one.
-pub trait ActionListing: Listing {
+internal trait ActionListing: Listing {
   type When: Ordered + Plain
   takes_effect(self) -> Self.When uses nothing
 }
@@ -33,5 +33,10 @@ DatedClose is Listing {
 
 DatedAction is Listing, ActionListing {
   fn symbol(self) -> Str { @symbol }
-  fn takes_effect(self) -> Date { @ex_date }
+  fn takes_effect(self) -> Date {
+    // The claims on strays call this too, so they wouldn't notice a slip in it.
+    claim result == @ex_date
+
+    @ex_date
+  }
 }
