@@ -117,7 +117,7 @@ pub fn from_kept_rows(
     }
   }
 
-  day.add_strays(grouped)
+  day.add_strays(grouped.actions.keys())
   prove every symbol, found in day.outcomes {
     inputs.decides(symbol, found, day.exact_outcome(symbol), origins.get(symbol))
   } by {

@@ -3,8 +3,7 @@
 must not panic
 
 import ./bands { Band, Rules }
-import ./by_symbol { BySymbol }
-import ./listings { ActionListing, Listing }
+import ./by_symbol
 import ./prices { Percent, Price }
 import ./references { Action, Reference }
 import ./refusals { Refusal }
@@ -108,7 +107,7 @@ pub fn Day.new(rules: Rules, closes: [Close], actions: [CorporateAction]) -> Day
     day.add(symbol, undated_outcome(rules, own_closes, own_actions, is_like_stray))
   }
 
-  day.add_strays(grouped)
+  day.add_strays(grouped.actions.keys())
   day
 }
 
@@ -132,33 +131,26 @@ internal fn Day.add(edit self, symbol: Str, decided: ExactOutcome) {
   @exact_references.push(if decided is :banded(_, exact) { exact } else { none })
 }
 
-// The last step in building a day. An action with no close may have a misspelled symbol, so that
-// symbol is reported, as `no_close`.
-internal fn Day.add_strays<C: Listing, A: ActionListing>(edit self, grouped: BySymbol<C, A>) {
-  proved require every symbol, _ in @outcomes { grouped.closes.has(symbol) }
+// The last step in building a day, once each symbol in the closes has its outcome. Any other of the
+// feed's `symbols` may be misspelled, so it's reported, as `no_close`.
+internal fn Day.add_strays(edit self, symbols: [Str]) {
+  claim @has_added_strays(old self, symbols)
 
-  claim @ticks == old @ticks
-  claim every symbol: Text {
-    if grouped.actions.has(symbol) and not grouped.closes.has(symbol) {
+  for at, symbol in symbols {
+    invariant @has_added_strays(old self, symbols[..at])
+
+    if not @outcomes.has(symbol) { @add(symbol, :refused(:no_close)) }
+  }
+}
+
+spec fn Day.has_added_strays(self, before: Day, symbols: [Str]) -> Bool {
+  @ticks == before.ticks and every symbol: Text {
+    if symbols.has(symbol) and not before.outcomes.has(symbol) {
       @outcomes.get(symbol) == :refused(:no_close) and @exact_outcome(symbol) == :refused(:no_close)
     } else {
-      @outcomes.get(symbol) == (old @outcomes).get(symbol)
-        and @exact_outcome(symbol) == (old self).exact_outcome(symbol)
+      @outcomes.get(symbol) == before.outcomes.get(symbol)
+        and @exact_outcome(symbol) == before.exact_outcome(symbol)
     }
-  }
-
-  for symbol, _ in grouped.actions {
-    invariant @ticks == old @ticks
-    invariant every other: Text {
-      if grouped.actions.has(other) and not grouped.closes.has(other) and not _rest.has(other) {
-        @outcomes.get(other) == :refused(:no_close) and @exact_outcome(other) == :refused(:no_close)
-      } else {
-        @outcomes.get(other) == (old @outcomes).get(other)
-          and @exact_outcome(other) == (old self).exact_outcome(other)
-      }
-    }
-
-    if not grouped.closes.has(symbol) { @add(symbol, :refused(:no_close)) }
   }
 }
 
