@@ -23,14 +23,15 @@ They hold for dated and undated days alike, unless they name one. README.md defi
 9. Adding well-formed rows that a dated day leaves out changes nothing, so I can rerun a past day
    from today's files.
 10. A change of percentage touches only its own instrument, and nothing at all if it fails. Only the
-    instrument's last successful change counts, and its unrounded band is then that percentage around
-    the same exact reference.
+    instrument's last successful change counts, and its unrounded band is then that percentage
+    around the same exact reference.
 
 ## Other rules
 ### Bands
 - Tick steps and tiers have to start at 0 and rise, and a step has to start at a multiple of its own
   tick. A table that doesn't is refused when it's built.
-- A price or a reference that's exactly at a threshold belongs to the step or tier that starts there.
+- A price or a reference that's exactly at a threshold belongs to the step or tier that starts
+  there.
 - 0 isn't a tick, so a band of 100% or more starts at the first tick above it.
 - `Band.contains` doesn't ask whether a price is on a tick.
 - `Band.reference` is rounded down to 8 places for display. The edges never use that rounding.

@@ -1,17 +1,44 @@
 # price_bands
 
-A Stet package that sets static price bands, so that orders far from yesterday's close can be held
-for review. It adjusts each close exactly for the day's splits and dividends, applies the percentage
-for its price tier, and rounds each edge inward onto the tick grid that applies at that edge.
+This is a Stet package for exchange operators and broker risk teams. It sets a static price band
+around each instrument's last close, so that an order that's far from it can be held for review.
+After a split or a dividend, the old close is in the wrong place, so the package first adjusts it
+exactly. It then applies the percentage for that reference's price tier, and rounds each edge inward
+onto the tick grid that applies at that edge:
 
     reference = (close - dividends) × old shares / new shares
     lower     = the first tick at or above reference × (100% - percent)
     upper     = the last tick at or below reference × (100% + percent)
 
-## Using it
-Add this folder to your program with `stet add DIR market/price_bands`. To let it read the CSV files
-in a folder that you hand it, put `may use files.read` below its entry in package.stet, and
-`may read data` in your program's limits.
+The calculation is [proved](#whats-proved) for every input, while the reading of CSV text is mostly
+[only tested](#whats-only-tested). Before you trade on the bands, read
+[how one can be wrong with no refusal](#bands-that-are-wrong-with-no-refusal).
+
+## A first day
+In the folder that holds this one, which is called `price_bands` here, make a program, add the
+package to it, and write a day's two files. The first has the last closes, and the second has the
+actions that take effect today.
+
+```sh
+stet new orders tool empty
+cd orders
+stet add ../price_bands market/price_bands
+mkdir data
+
+cat > data/closes.csv <<END
+symbol,close
+ACME,148.30
+FERN,
+END
+
+cat > data/actions.csv <<END
+symbol,action,new_shares,old_shares,amount
+ACME,split,3,2,
+ACME,dividend,,,0.85
+END
+```
+
+Put this in src/main.stet:
 
 ```stet
 import grants
@@ -29,26 +56,81 @@ fn load_day() -> Day {
 
 fn main() {
   day = with PriceFile, ActionFeed = CsvFolder { folder: grants.readable("data") } { load_day() }
+  for symbol, outcome in day.outcomes {
+    match outcome {
+      :banded(band) => Console.print("{symbol}: {band.lower} to {band.upper}")
+      :refused(refusal) => Console.print("{symbol}: no band, because {refusal}")
+    }
+  }
+
   band = day.band("ACME")  // This fails with a Refusal if ACME has no band.
-  Console.print("{band.lower} to {band.upper}")  // 88.47000000 to 108.10000000
-  if not band.contains(148.30) { Console.print("held for review") }
+  if not band.contains(148.30) { Console.print("An order for ACME at 148.30 is held for review.") }
 }
 ```
 
-data/closes.csv has the last closes, and data/actions.csv the actions that take effect today:
+Then let the package read files and the program read `data`, both in package.stet, and run it:
 
-    symbol,close
-    ACME,148.30
+```sh
+echo '  may use files.read' >> package.stet
+stet needs --fix
+stet run
+```
 
-    symbol,action,new_shares,old_shares,amount
-    ACME,split,3,2,
-    ACME,dividend,,,0.85
+It prints:
 
-Every row is applied, and other columns are ignored, so leave out other days' actions, or use
-[a dated day](#a-dated-day). A correction that's listed beside its original is applied too, so have
-it replace that row. A dividend is per share before the day's splits. A 5% stock dividend is a split
-of 21 for 20. Prices have up to 8 decimal places and go up to about 92 billion, and percentages have
-up to 4 places.
+```text
+ACME: 88.47000000 to 108.10000000
+FERN: no band, because there's no closing price
+An order for ACME at 148.30 is held for review.
+```
+
+For a longer example, with an order check, run `stet run demo/main.stet` in this folder.
+
+## Bands that are wrong with no refusal
+The package can only go by its two files. In each of these cases, an instrument gets a band that's
+in the wrong place, and isn't refused.
+
+**The feed is missing an action.**
+- A file that's cut exactly between two rows looks whole, since the files have no end mark. Finish
+  writing the files before you [switch to them](#replacing-the-files).
+- In a dated day, nothing can show that the feed reaches back to the earliest date. If it starts
+  later, an instrument that last traded before a missing action isn't adjusted for it.
+- Nothing can show that a provider of your own returned every row, or that a file is today's.
+
+**A row doesn't mean what it's taken to mean.**
+- A dividend has to be in its close's unit, since a currency column is ignored. A dividend of 5
+  pence takes 5 off a close of 100 pounds.
+- A dividend on the day of a split has to be per old share. Convert a feed that quotes it per new
+  share.
+- A correction that's listed beside its original is applied too, so have it replace that row.
+- `load` ignores any column of dates, so it applies other days' actions, and accepts a close of any
+  age. Leave those rows out, or use [a dated day](#a-dated-day).
+- In a dated day, a date with no trade needs a blank or no row. A close that's repeated for such a
+  date looks like a real trade, and hides the actions up to that date. Say that A closed at 100 on
+  2027-01-04, split 2 for 1 the next day, and hasn't traded since. If the file repeats 100 for
+  2027-01-06, A gets 90 to 110 and not 45 to 55.
+
+**The two files spell a symbol differently.**
+- A misspelling that doesn't look like its symbol shows only as a `no_close`. If the feed says
+  `ACMF` and the price file says `ACME`, then `ACME` gets an unadjusted band, and `ACMF` gets
+  `no_close`. So have someone look at each `no_close` in `day.outcomes` before trading starts.
+- A blank close, or in a dated day an old one, keeps a spelling listed. If `BRK-B` has only such
+  closes and `BRK.B` has yesterday's, a split for `BRK-B` isn't stray. `BRK.B` gets an unadjusted
+  band, and `BRK-B` gets `no_close` or `stale_close`. So look at each `stale_close` too. If `BRK-B`
+  has a close from the earliest date or later, both get bands, and no refusal warns you.
+
+**The files are replaced in a way that a load can't see.** It can then give a band that neither
+version has.
+- A load that comes between two separate renames reads a pair that really is mixed.
+- A switch that's undone within one load goes unnoticed, and so does any second switch that brings
+  the same feed back.
+- A file that's overwritten in place may be read while it's cut between two rows, or before the
+  other file is written.
+
+## The files and the refusals
+Every row is applied, and other columns are ignored. A dividend is per share before the day's
+splits. A 5% stock dividend is a split of 21 for 20. Prices have up to 8 decimal places and go up to
+about 92 billion, and percentages have up to 4 places.
 
 Each file has to end with a line break (LF or CRLF), even if it has only its header. One that doesn't
 may have been cut off, so it fails the load as a bad row does, with the number of its last line.
@@ -81,7 +163,7 @@ the closes are separate instruments, each with its own actions.
 For another source, provide the ports `PriceFile` and `ActionFeed` yourself. If you already have the
 data, call `Day.new(rules, closes, actions)`, or `rules.band(close, actions)` for one instrument.
 `rules.ticks` has `has`, `round_up` and `round_down` for your own prices. None of those needs a
-grant. demo/main.stet is a longer example, with an order check.
+grant.
 
 ## Replacing the files
 Write both new files in a new folder, and then switch a link to it in one step. Here the program
@@ -90,19 +172,13 @@ reads the link `data`:
     ln -s 2027-01-07 data.next && mv -T data.next data    # On macOS, it's mv -h.
 
 A load that's under way then gives the day of one version, or fails as `unreadable`, with the feed's
-path and the reason "the files changed during the load". If it does, load again.
+path and the reason "the files changed during the load". If it does, load again. Other ways of
+replacing them [can go unnoticed](#bands-that-are-wrong-with-no-refusal).
 
 To tell, `load` and `load_dated` read the feed, then the closes, and then the feed again, which has
 to give the same rows, in any order. So a provider of your own is asked for the actions twice, and
 should answer afresh each time. The second read only adds much time if the feed is nearly as long
 as the closes.
-
-These can't be seen, and can give a band that neither version has:
-
-- **A load between two separate renames.** Until the second one, the files really are a mixed pair.
-- **A switch that's undone within one load,** or any second switch that brings the same feed back.
-- **A file that's overwritten in place,** if it's read while it's cut between two rows, or before
-  the other file is written.
 
 ## A dated day
 If your files have many dates, give the trading date, and the earliest date from which you accept a
@@ -174,13 +250,8 @@ An instrument gets the first of these refusals that applies:
 | `no_value_left`, `too_large` | An ex-date leaves no value, or the old or the new shares multiplied so far reach 2^63. The first such ex-date decides, and if it does both, it's `no_value_left`. |
 | `no_value_left`, `no_tick_in_band`, `too_large` | As in an undated day, for the final reference. |
 
-**Nothing can show that the feed reaches back to the earliest date.** If it starts later, an
-instrument that last traded before a missing action gets a band that isn't adjusted for it.
-
-**A date with no trade needs a blank or no row.** A close that's repeated for such a date looks like
-a real trade, and hides the actions up to that date. Say that A closed at 100 on 2027-01-04, split
-2 for 1 the next day, and hasn't traded since. If the file repeats 100 for 2027-01-06, A gets 90 to
-110 and not 45 to 55, with no refusal.
+A long dated history needs about 10 to 13 times its file's size in memory, since every row is read,
+however few of its dates are in the window.
 
 For another source, provide the ports `DatedPriceFile` and `DatedActionFeed`. If you already have
 the data, call `DatedDay.new(rules, window, closes, actions)`. In a `DatedAction`, an `action` of
@@ -319,31 +390,29 @@ These hold for every tick grid, table of tiers, close and list of actions, unles
 - It gives as many rows as the file has CSV rows below its header, and never gives any from a file
   in which a cell holds an LF or a CR, even in the header.
 
-## Where the proofs stop
-- **The sources are believed.** Nothing can show that a provider of your own returned every row,
-  that a file is today's, that a close is from a real trade on its date, or that the feed reaches
-  back to the earliest date.
-- **A cut exactly between two rows can't be seen,** since the files have no end mark. A feed that's
-  cut there loses its later actions. So finish writing the files before you
-  [switch to them](#replacing-the-files).
-- **A misspelling that doesn't look like its symbol shows only as a `no_close`.** If the feed says
-  `ACMF` and the price file says `ACME`, then `ACME` gets an unadjusted band, and `ACMF` gets
-  `no_close`. So have someone look at each `no_close` in `day.outcomes` before trading starts.
-- **In a dated day, an old close keeps a spelling listed.** If `BRK-B` has closes from months ago
-  and `BRK.B` has yesterday's, a split for `BRK-B` isn't stray. `BRK.B` gets an unadjusted band, and
-  `BRK-B` gets `stale_close`. So look at each of those too. If `BRK-B` has a close from the earliest
-  date or later, both get bands, and no refusal warns you.
-- **The claims of Stet's own libraries are assumed,** including those for CSV and `u128`.
+The proofs believe the sources, so they don't rule out
+[the wrong bands above](#bands-that-are-wrong-with-no-refusal). They also assume the claims of
+Stet's own libraries, including those for CSV and `u128`.
 
-Only tested:
-- Which CSV texts are accepted, how their cells become symbols, dates, numbers and actions, and
-  the line number of a bad row or a cut. The proofs count CSV rows and not lines, so it's also only
-  tested that each line that isn't blank becomes one.
-- That an unfinished announcement is read as a kind that can't be adjusted for.
-- That a load gives one version's day or none, if both files are replaced together once.
-- The rest of the `problem` that a `LoadError` gives, and that a path can't leave the folder.
-- The order of `day.outcomes` in a new day, and which days are `==`.
-- The messages and the fakes.
+The program checks at run time, wherever you make one, that a `Price` or a `Percent` isn't negative,
+and that `Shares` is at least 1.
 
-Checked at run time, where you make one: a `Price` or a `Percent` isn't negative, and `Shares` is at
-least 1.
+## What's only tested
+- Tests check which CSV texts are accepted, how their cells become symbols, dates, numbers and
+  actions, and the line number of a bad row or a cut. The proofs count CSV rows and not lines, so
+  it's also only tested that each line that isn't blank becomes one.
+- They check that an unfinished announcement is read as a kind that can't be adjusted for.
+- They check that a load gives one version's day or none, if both files are replaced together once.
+- They check the rest of the `problem` that a `LoadError` gives, and that a path can't leave the
+  folder.
+- They check the order of `day.outcomes` in a new day, which days are `==`, the messages and the
+  fakes.
+
+## Working on the package
+In this folder, `stet prove --thorough` proves the claims, and `stet test --thorough --scripts` runs
+the tests. NOTES.md has the rules that must always hold, and the finer ones that this page leaves
+out.
+
+price_bands.stet lists what the package offers. days.stet and dated_days.stet build the two kinds of
+day, and proved.stet imports the laws that span several calls. A module's tests are beside it, those
+in tests/ see only what a user would, and the scripts in test/ load markets of up to a million rows.
